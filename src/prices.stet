@@ -1,7 +1,7 @@
 // Prices as people write them, and as whole numbers of ticks.
 
 // Nine places hold ticks as fine as 1/512, and the range is what then fits in 64 bits.
-type Amount = Decimal(9)
+pub type Amount = Decimal(9)
 pub type Price = Amount where -9_000_000_000 <= it <= 9_000_000_000
 pub type TickSize = Amount where 0 < it <= 9_000_000_000
 
