@@ -1,0 +1,50 @@
+import ./chain as chains
+import ./samples { june, march, september }
+
+fn read_rows(rows: Str) -> Trades {
+  chain = chains.read("month,anchor\n2027-03,\n2027-06,2027-03\n2027-09,2027-06\n")
+  read("month,against,price,quantity\n{rows}", chain, 0.25)
+}
+
+fn problem_in(row: Str) -> Text {
+  _ = read_rows(row) catch e { return e.message }
+  "accepted"
+}
+
+test "a front month gets its own trades" {
+  trades = read_rows("2027-03,,100.25,7\n2027-03,,100,1\n")
+  expect trades.fills_for(march)
+    == [Fill { ticks: 401, quantity: 7 }, Fill { ticks: 400, quantity: 1 }]
+}
+
+test "a spread is the anchor minus the month, whichever leg is named first" {
+  trades = read_rows("2027-03,2027-06,-1.25,2\n2027-06,2027-03,1.50,3\n")
+  expect trades.fills_for(june)
+    == [Fill { ticks: -5, quantity: 2 }, Fill { ticks: -6, quantity: 3 }]
+  expect trades.fills_for(march).is_empty()
+}
+
+test "a deferred month's own trades, and its spreads against other months, aren't used" {
+  trades = read_rows("2027-06,,101,1\n2027-03,2027-09,-2,1\n2027-09,2027-03,2,1\n")
+  expect trades.fills_for(each(march, june, september)).is_empty()
+}
+
+test "a trade that can't be right is refused, even if it wouldn't be used" {
+  expect problem_in("2027-04,,100,1") == "line 2: 2027-04 isn't in the chain"
+  expect problem_in("2027-03,2027-04,1,1") == "line 2: 2027-04 isn't in the chain"
+  expect problem_in("2027-03,2027-03,0,1") == "line 2: a spread needs two different months"
+  expect problem_in("2027-06,,100.10,1") == "line 2: the price isn't a whole number of ticks"
+}
+
+test "a number is never rounded or stretched to fit" {
+  price = each("100.2500000001", "9000000000.25", "1e30", "NaN", "")
+  expect problem_in("2027-03,,{price},1").starts_with("line 2: price ")
+  expect problem_in("2027-03,,100,{each("0", "-1", "1.5", "")}").starts_with("line 2: quantity ")
+}
+
+test "a damaged file is read or refused, with no panic" (position: u8, new_byte: u8?) {
+  var rows = copy "2027-03,,100.25,7\n\"2027-06\",2027-03,-1.50,3\n".bytes
+  index = Int(position) % rows.size
+  if new_byte is some(byte) { rows[index] = byte } else { rows.truncate(index) }
+  _ = problem_in(rows.utf8_lossy())
+}
