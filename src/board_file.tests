@@ -1,0 +1,54 @@
+import system { FakeDisk }
+import ./input { Problem }
+import ./samples { june, march, outright, spread }
+
+const header = "month,price,ticks,anchor,spread_ticks,note\n"
+const march_row = "2027-03,100.00,400,,,own trades\n"
+const june_row = "2027-06,101.25,405,2027-03,-5,spread 2027-03/2027-06\n"
+
+fn refusal_at(line: Int) -> Problem {
+  problem_at(line, "this row is damaged, or was settled with another tick size")
+}
+
+fn problem_in(rows: Str, tick: TickSize = 0.25) -> Problem? {
+  _ = parse(header + rows, tick) catch e { return e }
+  none
+}
+
+test "a board is saved with its notes, and loaded again"
+    with Fs, Disk, FileInfo, FileControl = FakeDisk.new() {
+  io.make_folders("day")
+  var board = load("day", 0.25)
+  expect board.entries.is_empty()
+
+  _ = board.publish(outright(march, 400))
+  _ = board.publish(spread(march, june, -5))
+  save("day", board)
+  expect io.read_text("day/prices.csv") == header + march_row + june_row
+  expect load("day", 0.25) == board
+}
+
+test "a file that breaks the board's rules is refused" {
+  expect problem_in(june_row + march_row) == refusal_at(2)
+  expect problem_in(march_row + march_row) == refusal_at(3)
+  expect problem_in(march_row + june_row.replace("-5", "-6")) == refusal_at(3)
+  expect problem_in(march_row + june_row.replace("101.25", "101.30")) == refusal_at(3)
+  expect problem_in(march_row + june_row.first_bytes(40)) == refusal_at(3)
+  expect problem_in("2027-03,0.00,0,,,own trades\n") == refusal_at(2)
+}
+
+test "a board with another tick size is refused" {
+  expect problem_in(march_row, tick: 0.05) == refusal_at(2)
+}
+
+test "an empty file isn't taken for an empty board" { expect parse("", 0.25) fails Problem { .. } }
+
+test "any board reads back the same" (steps: List<(YearMonth, u8?, i32)>, tick: TickSize) {
+  var board = Board.new(tick)
+  for (month, position, ticks) in steps {
+    anchor = position.map(at => board.entries.get(at % 4)?.quote.month) else none
+    _ = board.publish(Quote { month, anchor, ticks })
+  }
+
+  expect parse(render(board), tick) == board
+}
