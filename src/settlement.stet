@@ -1,0 +1,124 @@
+// The workers, which settle a chain's months in parallel.
+import cores
+import io
+import tasks
+import time { YearMonth }
+import server/mailbox
+import ./average { Fill }
+import ./board { Board, Entry, Quote }
+import ./board_file
+import ./chain { Chain, Link }
+import ./prices { TickSize }
+import ./publisher { Inbox }
+import ./trades { Trades }
+
+pub type WorkerCount = Int where it >= 1
+
+pub type Reason = no_trades | too_much_volume | anchor_unsettled | below_one_tick | too_large
+
+pub type Outcome =
+  | published(Entry)
+  | kept(Entry)      // An earlier run published it, and this run agrees.
+  | disputed(Entry)  // An earlier run published it, and this run's inputs don't give it.
+  | refused(Reason)
+
+// Whether other months may be derived from this one. A disputed price may be another day's.
+pub fn Outcome.is_settled(self) -> Bool { self is :published(_) | :kept(_) }
+
+const month_finished = tasks.Notify.new()
+
+shared port Agenda = Progress { start_next, finish, outcome_of }
+
+// Months are started in the chain's order. So a worker only ever waits for an anchor that another
+// has started, and even one worker can't get stuck.
+type Progress { waiting: Deque<Link>, outcomes: Map<YearMonth, Outcome> = Map() }
+
+fn Progress.new(chain: Chain) -> Progress {
+  var waiting = Deque<Link>()
+  for link in chain.links { waiting.push_back(link) }
+  Progress { waiting }
+}
+
+fn Progress.start_next(edit self) -> Link? { @waiting.pop_front() }
+
+fn Progress.finish(edit self, month: YearMonth, outcome: Outcome) {
+  @outcomes[month] = outcome
+  month_finished.wake_all()
+}
+
+fn Progress.outcome_of(self, month: YearMonth) -> Outcome? { @outcomes.get(month) }
+
+// Settles each month onto the board in `folder`, and returns the outcomes in the chain's order.
+// If this fails, the prices that it has published stay, and another run can finish the job.
+pub fn run(
+  folder: Path,
+  chain: Chain,
+  trades: Trades,
+  tick: TickSize,
+  workers: WorkerCount,
+) -> List<(Link, Outcome)> {
+  io.make_folders(folder)
+  _lock = io.lock("{folder}/")
+  earlier = board_file.load(folder, tick)
+
+  // A run that was cut off may have left a file that can be read but isn't on the disk yet.
+  board_file.save(folder, earlier)
+
+  with Inbox = mailbox.new(), Agenda = Progress.new(chain) {
+    tasks.all(
+      () => publisher.serve(folder, earlier),
+      () => {
+        tasks.each_index(min(workers, chain.links.size), _ => work(trades, earlier))
+        Inbox.close()
+      },
+    )
+
+    chain.links.map(link => {
+      (link, Agenda.outcome_of(link.month) else panic("the workers finish every month"))
+    })
+  }
+}
+
+fn work(trades: Trades, earlier: Board) {
+  while Agenda.start_next() is some(link) {
+    outcome = settle(link, trades.fills_for(link.month), earlier.find(link.month))
+    Agenda.finish(link.month, outcome)
+  }
+}
+
+fn settle(link: Link, fills: [Fill], earlier: Entry?) -> Outcome {
+  quote = prepare_quote(link, fills) catch Reason(reason) {
+    return if earlier is some(entry) { :disputed(entry) } else { :refused(reason) }
+  }
+
+  match publisher.publish(quote) {
+    :published(entry) => :published(entry)
+    :refused(:already_published(entry)) if entry.quote == quote => :kept(entry)
+    :refused(:already_published(entry)) => :disputed(entry)
+    :refused(:below_one_tick) => :refused(:below_one_tick)
+    :refused(:too_large) => :refused(:too_large)
+    :refused(:anchor_not_final(_)) => panic("a worker waits for its anchor")
+  }
+}
+
+// Averages the trades on another core, which needn't wait for the anchor, and then waits for it.
+fn prepare_quote(link: Link, fills: [Fill]) -> Quote {
+  ticks = cores.compute(() => average.of(fills)) catch e {
+    fail match e {
+      :no_trades => Reason.no_trades
+      :too_much_volume => Reason.too_much_volume
+    }
+  }
+
+  quote = Quote { month: link.month, anchor: link.anchor, ticks: ticks else fail NoAnswer {} }
+  if link.anchor is some(anchor) and not wait_for_outcome(anchor).is_settled() {
+    fail Reason.anchor_unsettled
+  }
+
+  quote
+}
+
+fn wait_for_outcome(month: YearMonth) -> Outcome {
+  :ok(outcome) = month_finished.wait_for_item(() => Agenda.outcome_of(month)) else fail NoAnswer {}
+  outcome
+}

@@ -1,0 +1,104 @@
+import sim
+import system { FakeDisk }
+import ./chain as chains
+import ./samples { december, june, march, september }
+import ./trades as trade_files
+
+with Fs, Disk, FileInfo, FileControl = FakeDisk.new()
+
+// March is the front month. June and December are derived from it, and September from June.
+const chain_text = "month,anchor\n2027-09,2027-06\n2027-06,2027-03\n2027-12,2027-03\n2027-03,\n"
+const march_trade = "2027-03,,100,1\n"
+const june_trade = "2027-03,2027-06,-2,1\n"
+const september_trade = "2027-06,2027-09,5,1\n"
+const december_trade = "2027-12,2027-03,9,1\n"
+const all_trades = march_trade + june_trade + september_trade + december_trade
+
+// Each month's row as members should see it, worked out by hand.
+const march_row = "2027-03,100,100,,,own trades"
+const june_row = "2027-06,102,102,2027-03,-2,spread 2027-03/2027-06"
+const september_row = "2027-09,97,97,2027-06,5,spread 2027-06/2027-09"
+const december_row = "2027-12,109,109,2027-03,-9,spread 2027-03/2027-12"
+const all_rows: List<Text> = [march_row, june_row, september_row, december_row]
+
+fn run_with(rows: Str, workers: WorkerCount = 4) -> Map<YearMonth, Outcome> {
+  chain = chains.read(chain_text)
+  trades = trade_files.read("month,against,price,quantity\n{rows}", chain, 1)
+  Map.of(run("day", chain, trades, 1, workers), ((link, outcome)) => (link.month, outcome))
+}
+
+fn visible_rows() -> List<Text> {
+  contents = Fs.files.get("day/prices.csv") else return []
+  text = contents.utf8_lossy()
+  text.lines()[1..].map(line => Text(line))
+}
+
+// Every row is right and is there once, and each derived month is below its anchor.
+fn is_board_sound() -> Bool {
+  rows = visible_rows()
+  for i, row in rows {
+    if not all_rows.has(row) or rows[..i].has(row) { return false }
+    anchor_row = if row == september_row { june_row } else { march_row }
+    if row != march_row and not rows[..i].has(anchor_row) { return false }
+  }
+
+  true
+}
+
+test "every month is settled, by any number of workers" {
+  outcomes = run_with(all_trades, workers: each(1, 2, 3, Int.max_value()))
+  expect outcomes.all((_, outcome) => outcome is :published(_))
+  expect visible_rows().sorted() == all_rows
+}
+
+test "a refused month holds back its own branch and no other" {
+  outcomes = run_with(march_trade + "2027-03,2027-06,100,1\n" + september_trade + december_trade)
+  expect outcomes[june] == :refused(:below_one_tick)
+  expect outcomes[september] == :refused(:anchor_unsettled)
+  expect visible_rows() == [march_row, december_row]
+}
+
+test "a later run adds the months that had no trades" {
+  expect run_with(march_trade + september_trade)[june] == :refused(:no_trades)
+  expect visible_rows() == [march_row]
+
+  outcomes = run_with(all_trades)
+  expect outcomes[march] is :kept(_) and outcomes[september] is :published(_)
+  expect visible_rows().sorted() == all_rows
+}
+
+test "nothing is derived from a published price that this run's trades don't give" {
+  _ = run_with(march_trade)
+  outcomes = run_with(each("2027-03,,101,1\n", "") + june_trade + december_trade)
+  expect outcomes[march] is :disputed(Entry { ticks: 100, .. })
+  expect outcomes[june] == :refused(:anchor_unsettled)
+  expect outcomes[december] == :refused(:anchor_unsettled)
+  expect visible_rows() == [march_row]
+}
+
+test "at no step does a derived month precede its anchor, whatever fails" {
+  workers = each(1, 4)
+  always(is_board_sound, () => {
+    simulate(() => sim.with_crashes(() => {
+      _ = run_with(all_trades, workers) catch e { expect e is io.Error(_) }
+    }))
+
+    Disk.restart(Sim.below(9))
+    survivors = visible_rows()
+    expect run_with(all_trades).all((_, outcome) => outcome.is_settled())
+    expect visible_rows()[..survivors.size] == survivors
+  })
+
+  expect visible_rows().sorted() == all_rows
+}
+
+test "of three runs at once, just one publishes each month" {
+  runs = always(is_board_sound, () => {
+    simulate(only: [], () => tasks.map_index(3, _ => run_with(all_trades)))
+  })
+
+  for month in [march, june, september, december] {
+    expect runs.count(outcomes => outcomes[month] is :published(_)) == 1
+    expect runs.count(outcomes => outcomes[month] is :kept(_)) == 2
+  }
+}
