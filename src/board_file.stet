@@ -17,7 +17,9 @@ data Row {
 
 Row is csv.Csv { is_saved = true }
 
-pub fn path_in(folder: Path) -> Path { "{folder}/prices.csv" }
+pub const name = "prices.csv"
+
+fn path_in(folder: Path) -> Path { "{folder}/{name}" }
 
 // A folder with no file has an empty board. The caller has to hold the folder's lock.
 pub fn load(folder: Path, tick: TickSize) -> Board {

@@ -14,7 +14,12 @@ import ./trades { Trades }
 
 pub type WorkerCount = Int where it >= 1
 
-pub type Reason = no_trades | too_much_volume | anchor_unsettled | below_one_tick | too_large
+pub type Reason =
+  | no_trades
+  | too_much_volume
+  | anchor_unsettled(YearMonth)
+  | below_one_tick
+  | too_large
 
 pub type Outcome =
   | published(Entry)
@@ -112,7 +117,7 @@ fn prepare_quote(link: Link, fills: [Fill]) -> Quote {
 
   quote = Quote { month: link.month, anchor: link.anchor, ticks: ticks else fail NoAnswer {} }
   if link.anchor is some(anchor) and not wait_for_outcome(anchor).is_settled() {
-    fail Reason.anchor_unsettled
+    fail Reason.anchor_unsettled(anchor)
   }
 
   quote

@@ -54,7 +54,7 @@ test "every month is settled, by any number of workers" {
 test "a refused month holds back its own branch and no other" {
   outcomes = run_with(march_trade + "2027-03,2027-06,100,1\n" + september_trade + december_trade)
   expect outcomes[june] == :refused(:below_one_tick)
-  expect outcomes[september] == :refused(:anchor_unsettled)
+  expect outcomes[september] == :refused(:anchor_unsettled(june))
   expect visible_rows() == [march_row, december_row]
 }
 
@@ -71,8 +71,8 @@ test "nothing is derived from a published price that this run's trades don't giv
   _ = run_with(march_trade)
   outcomes = run_with(each("2027-03,,101,1\n", "") + june_trade + december_trade)
   expect outcomes[march] is :disputed(Entry { ticks: 100, .. })
-  expect outcomes[june] == :refused(:anchor_unsettled)
-  expect outcomes[december] == :refused(:anchor_unsettled)
+  expect outcomes[june] == :refused(:anchor_unsettled(march))
+  expect outcomes[december] == :refused(:anchor_unsettled(march))
   expect visible_rows() == [march_row]
 }
 

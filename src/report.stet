@@ -1,0 +1,38 @@
+// What the clerk is told about each month.
+import ./board { Entry }
+import ./board_file
+import ./chain { Link }
+import ./prices { TickSize }
+import ./settlement { Outcome, Reason }
+
+pub fn line(link: Link, outcome: Outcome, tick: TickSize) -> Text {
+  words = match outcome {
+    :published(entry) => "published {describe(entry, tick)}"
+    :kept(entry) => "already published {describe(entry, tick)}"
+    :disputed(entry) =>
+      "DISPUTED: already published {describe(entry, tick)}, which these inputs don't give"
+    :refused(reason) => "REFUSED: {explain(reason, link)}"
+  }
+
+  "{link.month} {words}\n"
+}
+
+fn describe(entry: Entry, tick: TickSize) -> Text {
+  quote = entry.quote
+  source = "at {prices.format(entry.price, tick)} from {board_file.note(quote)}"
+  if quote.anchor is none { return source }
+
+  spread = prices.from_ticks(quote.ticks, tick) else panic("it's the gap between two prices")
+  "{source} at {prices.format(spread, tick)}"
+}
+
+fn explain(reason: Reason, link: Link) -> Text {
+  match reason {
+    :no_trades if link.anchor is some(anchor) => "no spread traded against {anchor}"
+    :no_trades => "it has no trades"
+    :too_much_volume => "its total quantity is too large to count"
+    :anchor_unsettled(anchor) => "its anchor {anchor} is refused or disputed"
+    :below_one_tick => "its price would be below one tick"
+    :too_large => "its price would be too large to write"
+  }
+}
