@@ -1,4 +1,5 @@
 // These tests run the real main on a simulated machine.
+import tasks
 import server/scenarios { CommandResult, run_command, start_command, write_file }
 
 const command = "--chain chain.csv --trades trades.csv --tick 0.25 --board day"
@@ -127,5 +128,104 @@ test "a lost report exits with 3, and the board is whole" with scenarios {
     process.close_output()
     expect process.wait_for_exit(1m) == 3
     expect board_text() == full_board
+  })
+}
+
+test "after a kill, a power cut or a bad disk, another run finishes the board" with scenarios {
+  with_tool(() => {
+    results = simulate(() => tasks.map_index(2, _ => run_command(command)))
+
+    // What's left is whole rows, with every price that was reported.
+    survivors = board_text() else ""
+    expect full_board.starts_with(survivors) and (survivors == "" or survivors.ends_with("\n"))
+    if results.any(finished => finished.exit_code == 0) { expect survivors == full_board }
+    expect results.count(finished => finished.stdout.contains("2027-06 published")) <= 1
+
+    expect run_command(command).exit_code == 0
+    scenarios.power_loss()
+    expect board_text() == full_board
+  })
+}
+
+// Months are numbers here. There are few, and prices are small, so that trades often share a month
+// and results often fall below one tick.
+type MonthNumber = Int where 1 <= it <= 4
+type FewTicks = Int where -6 <= it <= 12
+type FewLots = Int where 1 <= it <= 3
+type Market = own | anchor_first | anchor_second | other(MonthNumber)
+data SampleTrade { month: MonthNumber, against: MonthNumber?, ticks: FewTicks, lots: FewLots }
+
+// Works out one month's price in ticks from the words of SPEC.md and NOTES.md.
+fn model_price(month: Int, anchors: [Int?], trades: [SampleTrade]) -> Int? {
+  anchor = anchors[month - 1]
+  var lots = List<Int>()
+  for trade in trades {
+    for _ in 0..trade.lots {
+      if anchor is none and trade.month == month and trade.against is none {
+        lots.push(trade.ticks)
+      }
+
+      if anchor == trade.month and trade.against == month { lots.push(trade.ticks) }
+      if anchor is some(leg) and trade.month == month and trade.against == leg {
+        lots.push(-trade.ticks)
+      }
+    }
+  }
+
+  if lots.is_empty() { return none }
+  mean = try (F64(lots.sum()) / F64(lots.size)).round().to_int()
+  price = if anchor is some(leg) { (try model_price(leg, anchors, trades)) - mean } else { mean }
+  if price >= 1 { price } else { none }
+}
+
+fn month_cell(month: Int?) -> Text {
+  if month is some(number) { "2027-0{number}" } else { "" }
+}
+
+test "the board matches a simple model" (
+  anchor_choices: [u8; 4],
+  samples: [(MonthNumber, Market, FewTicks, FewLots); 12],
+) with scenarios {
+  // Each month is a front month, or is anchored on a later one.
+  var anchors = List<Int?>(), chain = "month,anchor\n"
+  for i, choice in anchor_choices {
+    month = i + 1
+    distance = Int(choice) % (4 - i)
+    anchors.push(if distance == 0 { none } else { month + distance })
+    chain.add("{month_cell(month)},{month_cell(anchors[i])}\n")
+  }
+
+  var trades = List<SampleTrade>(), rows = copy trades_header
+  for (month, market, ticks, lots) in samples {
+    var trade = SampleTrade { month, against: none, ticks, lots }
+    match (market, anchors[month - 1]) {
+      (:anchor_first, some(anchor)) => (trade.month, trade.against) = (anchor, month)
+      (:anchor_second, some(anchor)) => trade.against = anchor
+      (:other(leg), _) if leg != month => trade.against = leg
+      else => {}
+    }
+
+    rows.add("{month_cell(trade.month)},{month_cell(trade.against)},{F64(ticks) / 4},{lots}\n")
+    trades.push(trade)
+  }
+
+  var expected = List<Text>()
+  for month in 1..=4 {
+    ticks = model_price(month, anchors, trades) else continue
+    var source = ",,own trades"
+    if anchors[month - 1] is some(anchor) {
+      spread = (model_price(anchor, anchors, trades) else panic("it's settled")) - ticks
+      source = "{month_cell(anchor)},{spread},spread {month_cell(anchor)}/{month_cell(month)}"
+    }
+
+    expected.push("{month_cell(month)},{(F64(ticks) / 4).to_fixed(2)},{ticks},{source}")
+  }
+
+  with_tool(() => {
+    write_file("chain.csv", chain)
+    write_file("trades.csv", rows)
+    expect run_command(command).exit_code == if expected.size == 4 { 0 } else { 1 }
+    text = board_text() else panic("a run always saves a board")
+    expect text.lines()[1..].map(line => Text(line)).sorted() == expected
   })
 }
