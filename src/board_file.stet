@@ -3,7 +3,7 @@ import csv
 import io
 import time { YearMonth }
 import ./board { Board, Entry, Quote }
-import ./input { problem_at }
+import ./input { Problem, problem_at }
 import ./prices { TickSize, Ticks }
 
 data Row {
@@ -23,11 +23,11 @@ fn path_in(folder: Path) -> Path { "{folder}/{name}" }
 
 // A folder with no file has an empty board. The caller has to hold the folder's lock.
 pub fn load(folder: Path, tick: TickSize) -> Board {
-  text = io.read_text(path_in(folder)) catch io.Error { reason: :missing, .. } {
+  contents = io.read(path_in(folder)) catch io.Error { reason: :missing, .. } {
     return Board.new(tick)
   }
 
-  parse(text, tick)
+  parse(contents.utf8() else fail Problem { message: "it isn't UTF-8 text" }, tick)
 }
 
 // The file is replaced whole. Appending would be cheaper, but a member could then read half a line.

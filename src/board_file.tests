@@ -1,5 +1,4 @@
 import system { FakeDisk }
-import ./input { Problem }
 import ./samples { june, march, outright, spread }
 
 const header = "month,price,ticks,anchor,spread_ticks,note\n"

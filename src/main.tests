@@ -113,6 +113,13 @@ test "a board with another tick size is left alone" with scenarios {
   })
 }
 
+test "a board that isn't text is reported as damaged" with scenarios {
+  with_tool(() => {
+    write_file("day/prices.csv", [0xff])
+    expect run_command(command) == stopped(2, "day/prices.csv: it isn't UTF-8 text")
+  })
+}
+
 test "a board that can't be written exits with 3" with scenarios {
   with_tool(() => {
     scenarios.set_disk_fault(:full)
