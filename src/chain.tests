@@ -16,7 +16,7 @@ test "anchors come first, whatever the order of the file or the calendar" {
 }
 
 test "a spreadsheet's file is read" {
-  chain = read("\u{feff}anchor,month,comment\r\n ,2027-03 ,lead\r\n\r\n2027-03,2027-06,\r\n")
+  chain = read("\u{feff}anchor,month,comment\r\n ,2027-03 ,lead\r\n\r\n,,\r\n2027-03,2027-06,\r\n")
   expect chain.links == [Link { month: march, anchor: none }, Link { month: june, anchor: march }]
 }
 

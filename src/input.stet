@@ -17,6 +17,7 @@ pub fn each_row<T: csv.Csv + Owned>(text: Str, handle: fn(T, Int) fails Problem)
     }
 
     while rows.next() {
+      if rows.row.all(cell => cell.is_blank()) { continue }  // A spreadsheet saves these as ",,".
       handle(rows.decode<T>(csv.RecordOptions { trim_cells: true }), rows.line)
     }
   } catch e {
