@@ -23,3 +23,20 @@ SPEC.md leaves these open. Each has the answer that the program gives today.
 5. Each month is published at most once, and its price then never changes or disappears, even after
    a crash, a second run or two runs at once.
 6. Every month that can be settled is, and the clerk is told why any other wasn't.
+
+## Other rules
+- A month is written as 2027-03, and has at most one anchor.
+- A chain is invalid if it's empty, lists a month twice, names an anchor that it doesn't list, or
+  has a circle of anchors.
+- The trades are invalid if any is between two ticks, names a month that isn't in the chain, is a
+  spread of a month against itself, or has a quantity below 1.
+- A deferred month's own trades, and spreads that don't join a month to its anchor, aren't used.
+- A month with no usable trades is refused. So is each month derived from a refused one. The other
+  months are still published.
+- Rows that are alike count as separate trades. Blank rows and extra columns are ignored.
+- A price or a tick size has at most nine decimal places, and is within nine billion of zero. A
+  month's total quantity has to fit in 64 bits.
+- The board lists months in the order in which they were published, which can vary between runs
+  with several workers. Prices have as many decimal places as the tick size.
+- Runs on one board take turns: a second waits until the first has finished with it.
+- The board doesn't record its contract or day. A month that's on it but not in the chain stays.
