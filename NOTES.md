@@ -38,5 +38,7 @@ SPEC.md leaves these open. Each has the answer that the program gives today.
   month's total quantity has to fit in 64 bits.
 - The board lists months in the order in which they were published, which can vary between runs
   with several workers. Prices have as many decimal places as the tick size.
+- A later run agrees with a published month only if it finds the same anchor and the same ticks.
+  Reaching the same price from another anchor is a dispute, since the board's note would be wrong.
 - Runs on one board take turns: a second waits until the first has finished with it.
 - The board doesn't record its contract or day. A month that's on it but not in the chain stays.

@@ -21,8 +21,12 @@ const september_row = "2027-09,97,97,2027-06,5,spread 2027-06/2027-09"
 const december_row = "2027-12,109,109,2027-03,-9,spread 2027-03/2027-12"
 const all_rows: List<Text> = [march_row, june_row, september_row, december_row]
 
-fn run_with(rows: Str, workers: WorkerCount = 4) -> Map<YearMonth, Outcome> {
-  chain = chains.read(chain_text)
+fn run_with(
+  rows: Str,
+  workers: WorkerCount = 4,
+  links: Str = chain_text,
+) -> Map<YearMonth, Outcome> {
+  chain = chains.read(links)
   trades = trade_files.read("month,against,price,quantity\n{rows}", chain, 1)
   Map.of(run("day", chain, trades, 1, workers), ((link, outcome)) => (link.month, outcome))
 }
@@ -74,6 +78,45 @@ test "nothing is derived from a published price that this run's trades don't giv
   expect outcomes[june] == :refused(:anchor_unsettled(march))
   expect outcomes[december] == :refused(:anchor_unsettled(march))
   expect visible_rows() == [march_row]
+}
+
+test "a published month is disputed if a later chain gives it another anchor" {
+  _ = run_with(march_trade + june_trade + september_trade)
+
+  // September was published at 97, from a spread of 5 against June.
+  (anchor, trade) = each(
+    ("2027-03", "2027-03,2027-09,5,1\n"),  // the same spread
+    ("2027-03", "2027-03,2027-09,3,1\n"),  // the same price
+    ("", "2027-09,,5,1\n"),
+    ("", "2027-09,,97,1\n"),
+  )
+
+  links = "month,anchor\n2027-03,\n2027-06,2027-03\n2027-09,{anchor}\n2027-12,2027-09\n"
+  outcomes = run_with(march_trade + june_trade + trade + "2027-09,2027-12,1,1\n", links: links)
+  expect outcomes[june] is :kept(_)
+  expect outcomes[september] is :disputed(Entry { ticks: 97, .. })
+  expect outcomes[december] == :refused(:anchor_unsettled(september))
+  expect visible_rows() == [march_row, june_row, september_row]
+}
+
+test "a published month stays when a later chain leaves it out, whatever fails" {
+  _ = run_with(march_trade + june_trade + september_trade)
+  earlier_rows: List<Text> = [march_row, june_row, september_row]
+
+  links = "month,anchor\n2027-03,\n2027-12,2027-03\n"
+  always(
+    () => visible_rows().first_items(3) == earlier_rows,
+    () => {
+      simulate(() => sim.with_crashes(() => {
+        _ = run_with(march_trade + december_trade, links: links) catch e { expect e is io.Error(_) }
+      }))
+
+      Disk.restart(Sim.below(9))
+      expect run_with(march_trade + december_trade, links: links).keys() == [march, december]
+    },
+  )
+
+  expect visible_rows() == all_rows
 }
 
 test "at no step does a derived month precede its anchor, whatever fails" {
