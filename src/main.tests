@@ -154,6 +154,27 @@ test "after a kill, a power cut or a bad disk, another run finishes the board" w
   })
 }
 
+test "--workers sets how many months can share a save, and is 4 by default" with scenarios {
+  (option, workers) = each(("--workers 1", 1), ("--workers 2", 2), ("", 4), ("--workers 6", 6))
+  months = List.filled_by(24, n => "{2027 + n}-03")
+
+  with_tool(() => {
+    write_file("chain.csv", "month,anchor\n" + months.map(month => "{month},\n").join(""))
+    write_file("trades.csv", trades_header + months.map(month => "{month},,1,1\n").join(""))
+    scenarios.set_disk_fault(:slow(1s))
+
+    // A member watches the board grow.
+    process = start_command("{command} {option}")
+    var sizes: List<Int> = [0]
+    while process.wait_for_exit(100ms) is none {
+      if board_text() is some(text) { sizes.push_unique(text.lines().size - 1) }
+    }
+
+    expect process.exit_code() == 0
+    expect List.filled_by(sizes.size - 1, i => sizes[i + 1] - sizes[i]).max() == workers
+  })
+}
+
 // Months are numbers here. There are few, and prices are small, so that trades often share a month
 // and results often fall below one tick.
 type MonthNumber = Int where 1 <= it <= 4

@@ -69,14 +69,26 @@ pub fn run(
   // A run that was cut off may have left a file that can be read but isn't on the disk yet.
   board_file.save(folder, earlier)
 
-  with Inbox = mailbox.new(), Agenda = Progress.new(chain) {
-    tasks.all(
+  with Inbox = mailbox.new() {
+    (_, outcomes) = tasks.all(
       () => publisher.serve(folder, earlier),
-      () => {
-        tasks.each_index(min(workers, chain.links.size), _ => work(trades, earlier))
-        Inbox.close()
-      },
+      () => run_workers(chain, trades, earlier, workers),
     )
+
+    outcomes
+  }
+}
+
+// Closes the inbox once every month has an outcome, which ends the board's task.
+fn run_workers(
+  chain: Chain,
+  trades: Trades,
+  earlier: Board,
+  workers: WorkerCount,
+) -> List<(Link, Outcome)> {
+  with Agenda = Progress.new(chain) {
+    tasks.each_index(min(workers, chain.links.size), _ => work(trades, earlier))
+    Inbox.close()
 
     chain.links.map(link => {
       (link, Agenda.outcome_of(link.month) else panic("the workers finish every month"))

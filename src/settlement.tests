@@ -145,3 +145,50 @@ test "of three runs at once, just one publishes each month" {
     expect runs.count(outcomes => outcomes[month] is :kept(_)) == 2
   }
 }
+
+// Stands in for the board's task, and holds its answers until every worker is waiting. Returns the
+// months, by number, whose quotes were waiting together in each round.
+fn rounds_of_quotes(links: Str, rows: Str, workers: WorkerCount) -> List<List<Int>> {
+  chain = chains.read(links)
+  trades = trade_files.read("month,against,price,quantity\n{rows}", chain, 1)
+
+  with Inbox = mailbox.new() {
+    (rounds, _) = tasks.all(
+      () => {
+        var board = Board.new(1), found = List<List<Int>>()
+        while mailbox.receive(Inbox) is some(first) {
+          sim.sleep(1m)
+          var requests: List<(mailbox.Ticket, Quote)> = [first]
+          while Inbox.try_receive() is some(request) { requests.push(request) }
+          found.push(requests.map(((_, quote)) => Int(quote.month.month)).sorted())
+          for (ticket, quote) in requests { Inbox.reply(ticket, board.publish(quote)) }
+        }
+
+        found
+      },
+      () => run_workers(chain, trades, Board.new(1), workers),
+    )
+
+    rounds
+  }
+}
+
+test "as many months are worked on at once as there are workers" {
+  var links = "month,anchor\n", rows = ""
+  for month in 1..=5 {
+    links.add("2027-0{month},\n")
+    rows.add("2027-0{month},,100,1\n")
+  }
+
+  simulate(only: [], () => {
+    expect rounds_of_quotes(links, rows, 1) == [[1], [2], [3], [4], [5]]
+    expect rounds_of_quotes(links, rows, 2) == [[1, 2], [3, 4], [5]]
+    expect rounds_of_quotes(links, rows, 4) == [[1, 2, 3, 4], [5]]
+    expect rounds_of_quotes(links, rows, 64) == [[1, 2, 3, 4, 5]]
+  })
+}
+
+test "months with one anchor are worked on together, once the board has answered for it" {
+  expect simulate(only: [], () => rounds_of_quotes(chain_text, all_trades, 4))
+    == [[3], [6, 12], [9]]
+}
