@@ -7,28 +7,87 @@ import ./input { Problem, problem_at }
 pub data Link { month: YearMonth, anchor: YearMonth? }
 pub Link is csv.Csv
 
-// Each month is there once, and comes after its anchor.
+// The workers start months in this order, and would wait for ever if an anchor came later.
 pub type Chain { pub readonly links: List<Link> }
+  claim has_each_month_once(@links)
+  claim has_anchors_first(@links)
+
+pub spec fn has_each_month_once(links: [Link]) -> Bool {
+  every i, link in links {
+    every j in 0..i { links[j].month != link.month }
+  }
+}
+
+pub spec fn has_anchors_first(links: [Link]) -> Bool {
+  every i, link in links {
+    link.anchor is none or any j in 0..i { link.anchor == links[j].month }
+  }
+}
+
+spec fn has_same_links(a: [Link], b: [Link]) -> Bool {
+  (every link in a { b.has(link) }) and (every link in b { a.has(link) })
+}
 
 pub fn read(text: Str) -> Chain {
-  var links = List<Link>(), lines = Map<YearMonth, Int>()
+  var links = List<Link>(), lines = List<Int>()
   input.each_row<Link>(text, (link, line) => {
-    if lines.has(link.month) { fail problem_at(line, "{link.month} is listed twice") }
-    lines[link.month] = line
     links.push(link)
+    lines.push(line)
   })
 
+  put_in_order(links, lines)
+}
+
+// `lines` has the line of each link in the file.
+fn put_in_order(links: [Link], lines: [Int]) -> Chain fails Problem {
+  require lines.size == links.size
+
+  // No month is lost, added or given another anchor.
+  claim if succeeds { has_same_links(result.links, links) }
+
+  // A chain is refused only if it's empty, repeats a month, or can't be settled in any order.
+  claim if links.is_empty() or not has_each_month_once(links) { fails }
+  claim every order: List<Link> {
+    if not links.is_empty()
+        and has_each_month_once(links)
+        and has_same_links(order, links)
+        and has_anchors_first(order) {
+      succeeds
+    }
+  }
+
   if links.is_empty() { fail Problem { message: "there are no months" } }
-  for link in links {
-    if link.anchor is some(anchor) and not lines.has(anchor) {
-      fail problem_at(lines[link.month], "the anchor {anchor} isn't in the chain")
+
+  var months = Set<YearMonth>()
+  for i, link in links {
+    invariant every month: YearMonth {
+      months.has(month) == any j in 0..i { links[j].month == month }
+    }
+
+    invariant has_each_month_once(links[..i])
+
+    if months.has(link.month) { fail problem_at(lines[i], "{link.month} is listed twice") }
+    months.add(link.month)
+  }
+
+  for i, link in links {
+    if link.anchor is some(anchor) and not months.has(anchor) {
+      fail problem_at(lines[i], "the anchor {anchor} isn't in the chain")
     }
   }
 
   ordered = anchors_first(links)
+  prove every order: List<Link> {
+    if has_same_links(order, links) and has_anchors_first(order) {
+      every link in links { ordered.has(link) }
+    }
+  } by {
+    reaches_all(order, links, ordered, order.size)
+  }
+
   reached = Set.of(ordered.map(link => link.month))
-  if links.first_where(link => not reached.has(link.month)) is some(link) {
-    fail problem_at(lines[link.month], "the anchors of {link.month} go round in a circle")
+  if links.find_where(link => not reached.has(link.month)) is some(i) {
+    fail problem_at(lines[i], "the anchors of {links[i].month} go round in a circle")
   }
 
   Chain { links: ordered }
@@ -37,12 +96,48 @@ pub fn read(text: Str) -> Chain {
 // Lists the front months, then those derived from them, and so on. It leaves out any month whose
 // anchors never lead to a front month.
 fn anchors_first(links: [Link]) -> List<Link> {
+  proved require has_each_month_once(links)
+  claim has_each_month_once(result) and has_anchors_first(result)
+  claim every link in links { result.has(link) == is_ready(link, result) }
+  claim every link in result { links.has(link) }
+
   by_anchor = links.group_by(link => link.anchor)
   var ordered = links.filter(link => link.anchor is none), next = 0
   while next < ordered.size {
-    if by_anchor.get(ordered[next].month) is some(derived) { ordered.extend(derived) }
+    invariant every link in ordered { links.has(link) }
+    invariant every link in links { ordered.has(link) == is_ready(link, ordered[..next]) }
+
+    if by_anchor.get(ordered[next].month) is some(derived) {
+      prove derived == links.filter(link => link.anchor == ordered[next].month)
+      proof filter_keeps_each_month_once(links, ordered[next].month)
+      prove every link in derived { links.has(link) and link.anchor == ordered[next].month }
+
+      ordered.extend(derived)
+    }
+
     next += 1
   }
 
   ordered
+}
+
+// Whether `link` could be settled once all of `settled` are.
+spec fn is_ready(link: Link, settled: [Link]) -> Bool {
+  link.anchor is none or any other in settled { link.anchor == other.month }
+}
+
+// If there's any order with anchors first, then `ordered` has its first `count` links.
+proof fn reaches_all(order: [Link], links: [Link], ordered: [Link], count: Int) {
+  require 0 <= count <= order.size
+  require every link in links { ordered.has(link) == is_ready(link, ordered) }
+  claim if has_same_links(order, links) and has_anchors_first(order) {
+    every i in 0..count { ordered.has(order[i]) }
+  }
+
+  if count > 0 { reaches_all(order, links, ordered, count - 1) }
+}
+
+proof fn filter_keeps_each_month_once(links: [Link], anchor: YearMonth) {
+  require has_each_month_once(links)
+  claim has_each_month_once(links.filter(link => link.anchor == anchor))
 }

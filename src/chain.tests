@@ -29,6 +29,14 @@ test "a chain that can't be followed is refused" {
     == "line 3: the anchors of 2027-06 go round in a circle"
 }
 
+test "a mistake is reported at its own line, counting blank ones" {
+  rows = "2027-03,\n,\n2027-06,2027-03\n\n"
+  expect problem_in(rows + "2027-03,2027-06\n") == "line 6: 2027-03 is listed twice"
+  expect problem_in(rows + "2027-09,2027-12\n") == "line 6: the anchor 2027-12 isn't in the chain"
+  expect problem_in(rows + "2027-09,2027-09\n")
+    == "line 6: the anchors of 2027-09 go round in a circle"
+}
+
 test "a malformed file is refused" {
   expect read("") fails Problem { message: "the header has no month column" }
   expect read("month\n2027-03\n") fails Problem { message: "the header has no anchor column" }
