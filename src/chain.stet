@@ -29,6 +29,13 @@ spec fn has_same_links(a: [Link], b: [Link]) -> Bool {
 }
 
 pub fn read(text: Str) -> Chain {
+  // The chain is made from just the rows that were parsed.
+  claim before put_in_order(rows, _) {
+    csv.Reader.decode<Link>.calls.map(call => call.result) == rows.map(link => some(link))
+  }
+
+  claim if succeeds { put_in_order returned result }
+
   var links = List<Link>(), lines = List<Int>()
   input.each_row<Link>(text, (link, line) => {
     links.push(link)
