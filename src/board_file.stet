@@ -61,6 +61,16 @@ fn render(board: Board) -> Text {
 
 // Publishes each row again, so that a file which breaks the board's rules is never built on.
 fn parse(text: Str, tick: TickSize) -> Board {
+  // No row that was parsed is dropped, moved or given another price.
+  claim if succeeds {
+    csv.Reader.decode<Row>.calls.map(
+      call => (call.result?.month, call.result?.ticks, call.result?.anchor)
+    )
+      == result.entries.map(
+        entry => (some(entry.quote.month), some(entry.ticks), entry.quote.anchor)
+      )
+  }
+
   var board = Board.new(tick)
   input.each_row<Row>(text, (row, line) => {
     quote = Quote { month: row.month, anchor: row.anchor, ticks: row.spread_ticks else row.ticks }

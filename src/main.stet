@@ -10,6 +10,15 @@ import ./report
 import ./settlement { WorkerCount }
 import ./trades as trade_files
 
+// The board is read once, under its folder's lock, and is only ever saved with all that it had.
+claim before board_file.load(_, _) { io.lock returned _ and board_file.load never called }
+
+claim before board_file.save(_, saved) {
+  any board_file.load(_, _) returned earlier { earlier.entries.is_prefix_of(saved.entries) }
+}
+
+claim never uses files except [files.read, io.make_folders, io.lock, board_file.save]
+
 // Settles each month of a futures contract, and publishes the prices on a board.
 data Options {
   chain: cli.File,           // CSV with the columns month and anchor
