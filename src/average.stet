@@ -10,7 +10,8 @@ pub type NoAverage = no_trades | too_much_volume
 // so that a spread rounds the same way whichever leg is named first.
 pub fn of(fills: [Fill]) -> Ticks fails NoAverage {
   claim fails == (fills.is_empty() or volume_of(fills) > Int.max_value())
-  claim if succeeds { is_nearest(result, value_of(fills), volume_of(fills)) }
+  claim (fails :no_trades) == fills.is_empty()
+  claim if succeeds { is_average(result, fills) }
 
   // Nobody is settled at a price outside the range that traded.
   claim if succeeds {
@@ -28,7 +29,11 @@ pub fn of(fills: [Fill]) -> Ticks fails NoAverage {
   Int(value.div_round(volume, :half_up) else panic("there's at least one lot"))
 }
 
-spec fn volume_of(fills: [Fill]) -> Int { fills.sum(fill => fill.quantity) }
+pub spec fn is_average(ticks: Int, fills: [Fill]) -> Bool {
+  is_nearest(ticks, value_of(fills), volume_of(fills))
+}
+
+pub spec fn volume_of(fills: [Fill]) -> Int { fills.sum(fill => fill.quantity) }
 spec fn value_of(fills: [Fill]) -> Int { fills.sum(fill => fill.ticks * fill.quantity) }
 
 spec fn is_nearest(ticks: Int, value: Int, volume: Int) -> Bool {

@@ -104,6 +104,24 @@ fn work(trades: Trades, earlier: Board) {
 }
 
 fn settle(link: Link, fills: [Fill], earlier: Entry?) -> Outcome {
+  // The board is only asked for the month's average, and only once its anchor is settled.
+  claim before publisher.publish(quote) {
+    is_quote_for(quote, link, fills) and (link.anchor is none or saw_anchor(link, is_settled: true))
+  }
+
+  // An earlier price is kept only if this run finds the same anchor and the same ticks.
+  claim if succeeds {
+    match result {
+      :published(entry) => publisher.publish returned :published(entry)
+      :kept(entry) => is_quote_for(entry.quote, link, fills)
+        and publisher.publish returned :refused(:already_published(entry))
+      :disputed(entry) => not is_quote_for(entry.quote, link, fills)
+        or average.volume_of(fills) > Int.max_value()
+        or saw_anchor(link, is_settled: false)
+      :refused(reason) => is_reason(reason, link, fills)
+    }
+  }
+
   quote = prepare_quote(link, fills) catch Reason(reason) {
     return if earlier is some(entry) { :disputed(entry) } else { :refused(reason) }
   }
@@ -118,8 +136,36 @@ fn settle(link: Link, fills: [Fill], earlier: Entry?) -> Outcome {
   }
 }
 
+spec fn is_quote_for(quote: Quote, link: Link, fills: [Fill]) -> Bool {
+  quote.month == link.month
+    and quote.anchor == link.anchor
+    and average.is_average(quote.ticks, fills)
+}
+
+// Whether this worker has seen the anchor's outcome, and found it to be settled or not.
+spec fn saw_anchor(link: Link, is_settled: Bool) -> Bool {
+  any wait_for_outcome(month) returned outcome {
+    link.anchor == month and (outcome is :published(_) | :kept(_)) == is_settled
+  }
+}
+
+// Whether the reason that the clerk is given is true.
+spec fn is_reason(reason: Reason, link: Link, fills: [Fill]) -> Bool {
+  match reason {
+    :no_trades => fills.is_empty()
+    :too_much_volume => average.volume_of(fills) > Int.max_value()
+    :anchor_unsettled(anchor) => link.anchor == anchor and saw_anchor(link, is_settled: false)
+    :below_one_tick => publisher.publish returned :refused(:below_one_tick)
+    :too_large => publisher.publish returned :refused(:too_large)
+  }
+}
+
 // Averages the trades on another core, which needn't wait for the anchor, and then waits for it.
 fn prepare_quote(link: Link, fills: [Fill]) -> Quote {
+  claim if succeeds { is_quote_for(result, link, fills) }
+  claim if fails Reason.no_trades { fills.is_empty() }
+  claim if fails Reason.too_much_volume { average.volume_of(fills) > Int.max_value() }
+
   ticks = cores.compute(() => average.of(fills)) catch e {
     fail match e {
       :no_trades => Reason.no_trades
