@@ -36,15 +36,23 @@ shared port Agenda = Progress { start_next, finish, outcome_of }
 
 // Months are started in the chain's order. So a worker only ever waits for an anchor that another
 // has started, and even one worker can't get stuck.
-type Progress { waiting: Deque<Link>, outcomes: Map<YearMonth, Outcome> = Map() }
+type Progress { chain: Chain, started: Size = 0, outcomes: Map<YearMonth, Outcome> = Map() }
 
-fn Progress.new(chain: Chain) -> Progress {
-  var waiting = Deque<Link>()
-  for link in chain.links { waiting.push_back(link) }
-  Progress { waiting }
+fn Progress.start_next(edit self) -> Link? {
+  claim result == @chain.links.get(old @started)
+  claim @started == if result is none { old @started } else { old @started + 1 }
+
+  // No month is started twice, or before its anchor.
+  claim if result is some(link) {
+    (every other in @chain.links[..old @started] { other.month != link.month })
+      and (link.anchor is none
+        or any other in @chain.links[..old @started] { link.anchor == other.month })
+  }
+
+  link = try @chain.links.get(@started)
+  @started += 1
+  link
 }
-
-fn Progress.start_next(edit self) -> Link? { @waiting.pop_front() }
 
 fn Progress.finish(edit self, month: YearMonth, outcome: Outcome) {
   @outcomes[month] = outcome
@@ -86,7 +94,7 @@ fn run_workers(
   earlier: Board,
   workers: WorkerCount,
 ) -> List<(Link, Outcome)> {
-  with Agenda = Progress.new(chain) {
+  with Agenda = Progress { chain } {
     tasks.each_index(min(workers, chain.links.size), _ => work(trades, earlier))
     Inbox.close()
 
@@ -97,6 +105,17 @@ fn run_workers(
 }
 
 fn work(trades: Trades, earlier: Board) {
+  // Each month is settled from its own fills, and is given its own outcome.
+  claim before settle(link, fills, entry) {
+    last Agenda.start_next returned some(link)
+      and fills == trades.fills_for(link.month)
+      and entry == earlier.find(link.month)
+  }
+
+  claim before Agenda.finish(month, outcome) {
+    last settle(link, _, _) returned outcome and link.month == month
+  }
+
   while Agenda.start_next() is some(link) {
     outcome = settle(link, trades.fills_for(link.month), earlier.find(link.month))
     Agenda.finish(link.month, outcome)
