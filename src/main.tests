@@ -183,11 +183,14 @@ type FewLots = Int where 1 <= it <= 3
 type Market = own | anchor_first | anchor_second | other(MonthNumber)
 data SampleTrade { month: MonthNumber, against: MonthNumber?, ticks: FewTicks, lots: FewLots }
 
-// Works out one month's price in ticks from the words of SPEC.md and NOTES.md.
-fn model_price(month: Int, anchors: [Int?], trades: [SampleTrade]) -> Int? {
-  anchor = anchors[month - 1]
+// One run's inputs. `anchors[i]` is the anchor of month i + 1.
+data SampleDay { anchors: List<Int?>, trades: List<SampleTrade> }
+
+// Works out a month's own price, or its spread's, from the words of SPEC.md and NOTES.md.
+fn model_mean(month: Int, day: SampleDay) -> Int? {
+  anchor = day.anchors[month - 1]
   var lots = List<Int>()
-  for trade in trades {
+  for trade in day.trades {
     for _ in 0..trade.lots {
       if anchor is none and trade.month == month and trade.against is none {
         lots.push(trade.ticks)
@@ -201,8 +204,17 @@ fn model_price(month: Int, anchors: [Int?], trades: [SampleTrade]) -> Int? {
   }
 
   if lots.is_empty() { return none }
-  mean = try (F64(lots.sum()) / F64(lots.size)).round().to_int()
-  price = if anchor is some(leg) { (try model_price(leg, anchors, trades)) - mean } else { mean }
+  (F64(lots.sum()) / F64(lots.size)).round().to_int()
+}
+
+fn model_price(month: Int, day: SampleDay) -> Int? {
+  mean = try model_mean(month, day)
+  price = if day.anchors[month - 1] is some(leg) {
+    (try model_price(leg, day)) - mean
+  } else {
+    mean
+  }
+
   if price >= 1 { price } else { none }
 }
 
@@ -210,20 +222,30 @@ fn month_cell(month: Int?) -> Text {
   if month is some(number) { "2027-0{number}" } else { "" }
 }
 
-test "the board matches a simple model" (
-  anchor_choices: [u8; 4],
-  samples: [(MonthNumber, Market, FewTicks, FewLots); 12],
-) with scenarios {
+// The month's row on a board that only this day's inputs have gone into.
+fn model_row(month: Int, day: SampleDay) -> Text? {
+  ticks = try model_price(month, day)
+  var source = ",,own trades"
+  if day.anchors[month - 1] is some(anchor) {
+    spread = try model_mean(month, day)
+    source = "{month_cell(anchor)},{spread},spread {month_cell(anchor)}/{month_cell(month)}"
+  }
+
+  "{month_cell(month)},{(F64(ticks) / 4).to_fixed(2)},{ticks},{source}"
+}
+
+type Sample = (MonthNumber, Market, FewTicks, FewLots)
+
+fn sample_day(anchor_choices: [u8; 4], samples: [Sample]) -> SampleDay {
   // Each month is a front month, or is anchored on a later one.
-  var anchors = List<Int?>(), chain = "month,anchor\n"
+  var anchors = List<Int?>()
   for i, choice in anchor_choices {
     month = i + 1
     distance = Int(choice) % (4 - i)
     anchors.push(if distance == 0 { none } else { month + distance })
-    chain.add("{month_cell(month)},{month_cell(anchors[i])}\n")
   }
 
-  var trades = List<SampleTrade>(), rows = copy trades_header
+  var trades = List<SampleTrade>()
   for (month, market, ticks, lots) in samples {
     var trade = SampleTrade { month, against: none, ticks, lots }
     match (market, anchors[month - 1]) {
@@ -233,27 +255,95 @@ test "the board matches a simple model" (
       else => {}
     }
 
-    rows.add("{month_cell(trade.month)},{month_cell(trade.against)},{F64(ticks) / 4},{lots}\n")
     trades.push(trade)
   }
 
-  var expected = List<Text>()
-  for month in 1..=4 {
-    ticks = model_price(month, anchors, trades) else continue
-    var source = ",,own trades"
-    if anchors[month - 1] is some(anchor) {
-      spread = (model_price(anchor, anchors, trades) else panic("it's settled")) - ticks
-      source = "{month_cell(anchor)},{spread},spread {month_cell(anchor)}/{month_cell(month)}"
-    }
+  SampleDay { anchors, trades }
+}
 
-    expected.push("{month_cell(month)},{(F64(ticks) / 4).to_fixed(2)},{ticks},{source}")
+fn run_day(day: SampleDay) -> CommandResult {
+  var chain = "month,anchor\n", rows = copy trades_header
+  for i, anchor in day.anchors { chain.add("{month_cell(i + 1)},{month_cell(anchor)}\n") }
+  for SampleTrade { month, against, ticks, lots } in day.trades {
+    rows.add("{month_cell(month)},{month_cell(against)},{F64(ticks) / 4},{lots}\n")
   }
 
+  write_file("chain.csv", chain)
+  write_file("trades.csv", rows)
+  run_command(command)
+}
+
+fn board_rows() -> List<Text> {
+  text = board_text() else panic("a run always saves a board")
+  text.lines()[1..].map(line => Text(line))
+}
+
+test "the board matches a simple model" (anchor_choices: [u8; 4], samples: [Sample; 12])
+    with scenarios {
+  day = sample_day(anchor_choices, samples)
+  expected = [1, 2, 3, 4].filter_map(month => model_row(month, day))
+
   with_tool(() => {
-    write_file("chain.csv", chain)
-    write_file("trades.csv", rows)
-    expect run_command(command).exit_code == if expected.size == 4 { 0 } else { 1 }
-    text = board_text() else panic("a run always saves a board")
-    expect text.lines()[1..].map(line => Text(line)).sorted() == expected
+    expect run_day(day).exit_code == if expected.size == 4 { 0 } else { 1 }
+    expect board_rows().sorted() == expected
+  })
+}
+
+table Status | words: Str {
+  published  | "published at"
+  kept       | "already published at"
+  disputed   | "DISPUTED:"
+  refused    | "REFUSED:"
+}
+
+// What a run should say of a month, given the rows that were already on the board.
+fn model_status(month: Int, day: SampleDay, earlier: [Text]) -> Status {
+  var row = model_row(month, day)
+  if day.anchors[month - 1] is some(anchor)
+      and model_status(anchor, day, earlier) is :disputed | :refused {
+    row = none
+  }
+
+  match earlier.first_where(line => line.starts_with(month_cell(month))) {
+    some(line) => if row == line { :kept } else { :disputed }
+    none => if row is none { :refused } else { :published }
+  }
+}
+
+type TradeCount = Int where 0 <= it <= 12
+
+// The first run has only some of the trades, and one month may have another anchor by the second.
+test "a second run with other inputs matches a simple model" (
+  anchor_choices: [u8; 4],
+  samples: [Sample; 12],
+  early_count: TradeCount,
+  moved: MonthNumber,
+  new_choice: u8,
+) with scenarios {
+  var later_choices = anchor_choices
+  later_choices[moved - 1] = new_choice
+  day = sample_day(later_choices, samples)
+
+  with_tool(() => {
+    _ = run_day(sample_day(anchor_choices, samples[..early_count]))
+    earlier = board_rows()
+    finished = run_day(day)
+
+    var added = List<Text>(), exit_code = 0
+    lines = finished.stdout.lines().sorted()
+    expect lines.size == 4
+    for month in 1..=4 {
+      status = model_status(month, day, earlier)
+      expect lines[month - 1].starts_with("{month_cell(month)} {status.words}")
+      if status is :published {
+        added.push(model_row(month, day) else panic("it has a price"))
+      }
+
+      if status is :disputed | :refused { exit_code = 1 }
+    }
+
+    expect finished.exit_code == exit_code
+    expect board_rows()[..earlier.size] == earlier
+    expect board_rows()[earlier.size..].sorted() == added
   })
 }
