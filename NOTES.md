@@ -34,6 +34,7 @@ SPEC.md leaves these open. Each has the answer that the program gives today.
 - A month with no usable trades is refused. So is each month derived from a refused one. The other
   months are still published.
 - Rows that are alike count as separate trades. Blank rows and extra columns are ignored.
+- A file is invalid if two of its columns have the same name.
 - A price or a tick size has at most nine decimal places, and is within nine billion of zero. A
   month's total quantity has to fit in 64 bits.
 - The board lists months in the order in which they were published, which can vary between runs

@@ -1,0 +1,39 @@
+data Pair { name: Text, count: Int }
+Pair is csv.Csv
+
+// Returns each row as "line:name=count", or else the problem.
+fn rows_in(text: Str) -> Text {
+  var found = List<Text>()
+  each_row<Pair>(text, (pair, line) => found.push("{line}:{pair.name}={pair.count}")) catch e {
+    return e.message
+  }
+
+  found.join(" ")
+}
+
+test "a blank row is ignored wherever it is, and still counts as a line" {
+  blank = each("", "  ", "\t", ",", " , ", ",,,")
+  end = each("\n", "\r\n")
+  lines: List<Str> = [blank, "name,count", blank, "a,1", blank, "a,1", blank]
+  expect rows_in(lines.join(end)) == "4:a=1 6:a=1"
+  expect rows_in("name,count\n\"\",\" \"\na,1") == "3:a=1"
+}
+
+test "a row that's only partly blank is never ignored" {
+  expect rows_in("name,count\n,1\n") == "2:=1"
+  expect rows_in("name,count\na,\n").starts_with("line 2: count ")
+  expect rows_in("name,count,comment\n,,late\n").starts_with("line 2: count ")
+  expect rows_in("name,count\n{each("a", "a,1,", ",,1")}\n")
+    == "line 2: a row has a different number of cells than the header"
+}
+
+test "extra columns are ignored" {
+  expect rows_in("id,count,name,,\n7,1,a,,\n") == "2:a=1"
+  expect rows_in("name,count,comment\na,1,\"x\n,\ny\"\nb,2,") == "2:a=1 5:b=2"
+}
+
+test "a header needs each column, and can't repeat a name" {
+  expect rows_in(each("", ",\n", "count\n1\n")) == "the header has no name column"
+  expect rows_in("name,count,{each("count,x", "x,x")}\n")
+    == "line 1: two columns have the same name"
+}
