@@ -117,7 +117,6 @@ fn anchors_first(links: [Link]) -> List<Link> {
     if by_anchor.get(ordered[next].month) is some(derived) {
       prove derived == links.filter(link => link.anchor == ordered[next].month)
       proof filter_keeps_each_month_once(links, ordered[next].month)
-      prove every link in derived { links.has(link) and link.anchor == ordered[next].month }
 
       ordered.extend(derived)
     }

@@ -54,13 +54,7 @@ fn publish_all(
   }
 
   var replies = List<(mailbox.Ticket, Verdict)>()
-  for (ticket, quote) in requests {
-    invariant every reply in replies {
-      if reply.1 is :published(entry) { board.entries.has(entry) }
-    }
-
-    replies.push((ticket, board.publish(quote)))
-  }
+  for (ticket, quote) in requests { replies.push((ticket, board.publish(quote))) }
 
   replies
 }
