@@ -46,6 +46,11 @@ pub type Board { pub readonly tick: TickSize, pub readonly entries: List<Entry> 
 pub fn Board.new(tick: TickSize) -> Board { Board { tick, entries: [] } }
 
 pub fn Board.find(self, month: YearMonth) -> Entry? {
+  claim match result {
+    some(entry) => @entries.has(entry) and entry.quote.month == month
+    none => every entry in @entries { entry.quote.month != month }
+  }
+
   @entries.first_where(entry => entry.quote.month == month)
 }
 
