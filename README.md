@@ -47,22 +47,51 @@ A million trades in 240 months take about a second. Each save rewrites the whole
 grows with the square of the number of months, and 6,000 take about 40 seconds.
 
 ## What's proved
-These hold for the board as the program keeps it in memory, from which the file is written:
+**The board,** as the program keeps it in memory, from which the file is written:
 - A derived price comes after its anchor's, and is the anchor's ticks minus the spread's.
 - Every price is a whole number of ticks, and at least one.
 - No month is there twice, and publishing never changes or removes an earlier price.
 - The board refuses a price only if the month is already there, its anchor isn't, or the price is
   below one tick or too large.
 
-It's also proved that prices convert to and from ticks exactly, and that an average is the nearest
-tick to the weighted mean of the trades it's given, and is within their range.
+**The chain and the trades,** from the point where a row has been parsed:
+- The chain has just the file's months and anchors, with each month once and after its anchor. It's
+  refused only if it's empty, repeats a month, or can't be put in such an order.
+- A front month gets all its own trades, and a deferred month all its spreads against its anchor,
+  priced as the anchor minus the month. Neither gets any other trade, and no trade counts twice.
+- A trade is refused just when it names a month outside the chain, is a spread of a month against
+  itself, or is between two ticks.
+- Prices convert to and from ticks exactly. An average is the nearest tick to the weighted mean of
+  its trades, and is within their range.
+
+**Each worker,** taken by itself:
+- Months are handed out in the chain's order, so none is started twice or before its anchor.
+- A worker only asks the board for the average of its month's trades, and only after it has been
+  told that the month's anchor is settled.
+- It agrees with a published price only if it finds the same anchor and the same ticks.
+- If it says that a month has no trades or too large a quantity, that's true. Any other reason for a
+  refusal is the one that it was given, by the board or for the anchor.
+
+**Saving,** as far as the call that writes the file:
+- A run loads the board once, after taking a lock. Each parsed row keeps its month, ticks and anchor.
+- Every board that's saved starts with all that was loaded, even months that aren't in the chain,
+  and the board's task never saves less than it has saved before. Nothing else writes a file.
+- The board's task doesn't answer that a price is published until a save that has it has succeeded.
 
 ## What's only tested
-- Reading the files, choosing each month's trades and their sign, and writing the board's file and
-  the report. Whole runs are compared with a simple model.
-- That publishes from several workers match some sequential order.
+- Turning text into rows, and writing the board's file, the report and the exit code. Whole runs are
+  compared with a simple model, and so is a second run with other trades and anchors.
+- That the parts above are joined up: the workers get this run's chain and trades, each hears the
+  answer to its own request, and each is told its anchor's true outcome.
+- That the workers finish, and settle every month that can be settled.
+- That as many months are worked on at once as `--workers` says, and that their publishes match some
+  sequential order.
 - That the file never shows a derived month before its anchor, at any step, and that published
   prices survive kills, power cuts, failing disks and several runs at once.
-- That the workers settle every month that can be settled.
 
-An existing board's file is checked against the rules above each time that it's loaded.
+Nothing checks that the averaging runs on several processor cores, since the simulated machine
+doesn't show it. That affects only the speed.
+
+## What's checked on each run
+An existing board's file is checked against the board's rules when it's loaded. That can't tell if
+someone has removed whole rows that no other row is derived from.
