@@ -73,7 +73,8 @@ grows with the square of the number of months, and 6,000 take about 40 seconds.
   refusal is the one that it was given, by the board or for the anchor.
 
 **Saving,** as far as the call that writes the file:
-- A run loads the board once, after taking a lock. Each parsed row keeps its month, ticks and anchor.
+- A run loads the board once, after taking a lock. Each parsed row keeps its month, ticks and
+  anchor.
 - Every board that's saved starts with all that was loaded, even months that aren't in the chain,
   and the board's task never saves less than it has saved before. Nothing else writes a file.
 - The board's task doesn't answer that a price is published until a save that has it has succeeded.

@@ -37,6 +37,7 @@ shared port Agenda = Progress { start_next, finish, outcome_of }
 // Months are started in the chain's order. So a worker only ever waits for an anchor that another
 // has started, and even one worker can't get stuck.
 type Progress { chain: Chain, started: Size = 0, outcomes: Map<YearMonth, Outcome> = Map() }
+  claim every method { @chain == old @chain and @started >= old @started }
 
 fn Progress.start_next(edit self) -> Link? {
   claim result == @chain.links.get(old @started)
