@@ -90,6 +90,17 @@ test "other trades don't change a published price" with scenarios {
   })
 }
 
+test "a month whose row was cut off the board isn't published at another price" with scenarios {
+  with_tool(() => {
+    _ = run_command(command)
+    write_file("day/prices.csv", full_board.lines()[..3].join("\n") + "\n")
+    write_file("trades.csv", trades_text.replace(",0.25,2", ",0.50,2"))
+    finished = run_command(command)
+    expect board_text() == full_board
+    expect finished.exit_code == 1 and finished.stdout.contains("2027-09 DISPUTED")
+  })
+}
+
 test "bad input exits with 2 and publishes nothing" with scenarios {
   with_tool(() => {
     expect run_command(command.replace("chain.csv", "x")) == stopped(2, "x: no such file or folder")

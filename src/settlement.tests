@@ -135,6 +135,17 @@ test "at no step does a derived month precede its anchor, whatever fails" {
   expect visible_rows().sorted() == all_rows
 }
 
+test "a price that members have seen isn't replaced after a power cut" {
+  Disk.power_loss_after = each(0..40)
+  _ = run_with(march_trade) catch e { expect e is io.Error(_) }
+  seen = visible_rows()
+  Disk.restart(each(0..10))
+
+  // A late trade would move March to 101.
+  _ = run_with(march_trade + "2027-03,,102,1\n")
+  expect visible_rows().first_items(seen.size) == seen
+}
+
 test "of three runs at once, just one publishes each month" {
   runs = always(is_board_sound, () => {
     simulate(only: [], () => tasks.map_index(3, _ => run_with(all_trades)))
