@@ -146,6 +146,48 @@ test "a price that members have seen isn't replaced after a power cut" {
   expect visible_rows().first_items(seen.size) == seen
 }
 
+// What goes wrong in a run. A number counts the changes that the disk makes first.
+type ChangeCount = Int where 0 <= it <= 60
+type Mishap = power_cut(ChangeCount, seed: u8) | failed_change(ChangeCount) | last_row_removed
+
+// Every trade is there, but each run may price any month differently.
+fn trades_with(moves: [Bool; 4]) -> Text {
+  by = moves.map(is_moved => if is_moved { 1 } else { 0 })
+  "2027-03,,{100 + by[0]},1\n2027-03,2027-06,{by[1]},1\n"
+    + "2027-06,2027-09,{by[2]},1\n2027-03,2027-12,{by[3]},1\n"
+}
+
+test "whatever happens between runs, members only ever see one price for a month" (
+  runs: [([Bool; 4], Mishap); 4],
+) {
+  var seen = List<Text>()
+  for (moves, mishap) in runs {
+    match mishap {
+      :power_cut(changes, _) => Disk.power_loss_after = changes
+      :failed_change(changes) => Fs.failing_changes = [changes]
+      :last_row_removed => {}
+    }
+
+    _ = run_with(trades_with(moves)) catch e { expect e is io.Error(_) }
+    rows = visible_rows()
+    expect rows.starts_with(seen) or seen.starts_with(rows)
+    if rows.size > seen.size { seen = copy rows }
+
+    match mishap {
+      :power_cut(_, seed) => Disk.restart(seed)
+      :failed_change(_) => Fs.failing_changes = []
+      :last_row_removed => {
+        text = io.read_text("day/prices.csv")
+        io.save("day/prices.csv", text.trim_suffix("{rows.last() else ""}\n"))
+      }
+    }
+  }
+
+  // One sound run shows it all again, even with no trades to work it out from.
+  _ = run_with("")
+  expect visible_rows().starts_with(seen)
+}
+
 test "of three runs at once, just one publishes each month" {
   runs = always(is_board_sound, () => {
     simulate(only: [], () => tasks.map_index(3, _ => run_with(all_trades)))
