@@ -20,8 +20,9 @@ SPEC.md leaves these open. Each has the answer that the program gives today.
    which spread that was.
 3. No price below one tick is published.
 4. Every published price is a whole number of ticks.
-5. Each month is published at most once, and its price then never changes or disappears, even after
-   a crash, a second run or two runs at once.
+5. Each month is published at most once. Once a member could have seen its price, that never changes,
+   even after a crash, a second run or two runs at once. A power cut can take the newest prices off
+   the board, but only until the next run.
 6. Every month that can be settled is, and the clerk is told why any other wasn't.
 
 ## Other rules
@@ -42,4 +43,7 @@ SPEC.md leaves these open. Each has the answer that the program gives today.
 - A later run agrees with a published month only if it finds the same anchor and the same ticks.
   Reaching the same price from another anchor is a dispute, since the board's note would be wrong.
 - Runs on one board take turns: a second waits until the first has finished with it.
+- A price is fixed once it's in the ledger, even if the run stops before members see it.
+- A board is invalid if it contradicts its ledger, or if it's missing and the ledger has prices. A
+  board with no ledger is taken as it is.
 - The board doesn't record its contract or day. A month that's on it but not in the chain stays.

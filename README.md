@@ -34,6 +34,8 @@ It prints a line for each month, and members read day/prices.csv:
 - Several trades make one price by their average, weighted by quantity, to the nearest tick.
 - Use one board folder for each contract and day. Running again keeps what's published and adds
   what's missing, so do that after a crash, or after adding a late spread to the trades.
+- Each price goes into day/prices.ledger before members can see it. If a power cut or an edit takes
+  the last rows off prices.csv, the next run puts them back. Don't edit either file.
 - `--workers N` sets how many months are worked on at once. It's 4 by default.
 
 | Exit code | Meaning |
@@ -94,5 +96,6 @@ Nothing checks that the averaging runs on several processor cores, since the sim
 doesn't show it. That affects only the speed.
 
 ## What's checked on each run
-An existing board's file is checked against the board's rules when it's loaded. That can't tell if
-someone has removed whole rows that no other row is derived from.
+An existing board and its ledger are checked against the board's rules when they're loaded, and one
+has to start with all of the other. That can't tell if someone has made the same edit to both, or has
+removed the ledger as well as the last rows.

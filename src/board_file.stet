@@ -1,4 +1,5 @@
-// The board as members see it, which is a CSV file in the board's folder.
+// The board's folder. Members read one CSV file, and a second, the ledger, is a copy that keeps
+// each price from before they can see it.
 import csv
 import io
 import time { YearMonth }
@@ -17,21 +18,49 @@ data Row {
 
 Row is csv.Csv { is_saved = true }
 
-pub const name = "prices.csv"
+const prices_name = "prices.csv"
+const ledger_name = "prices.ledger"
 
-fn path_in(folder: Path) -> Path { "{folder}/{name}" }
-
-// A folder with no file has an empty board. The caller has to hold the folder's lock.
+// Returns every price that members may have seen. A folder with neither file has an empty board.
+// The caller has to hold the folder's lock.
 pub fn load(folder: Path, tick: TickSize) -> Board {
-  contents = io.read(path_in(folder)) catch io.Error { reason: :missing, .. } {
-    return Board.new(tick)
+  // Nothing that either file has is left out.
+  claim if succeeds {
+    every parse(_, _) returned found { found.entries.is_prefix_of(result.entries) }
   }
 
-  parse(contents.utf8() else fail Problem { message: "it isn't UTF-8 text" }, tick)
+  prices_file = read(folder, prices_name, tick)
+  ledger = read(folder, ledger_name, tick) else Board.new(tick)
+  shown = prices_file else {
+    if ledger.entries.is_empty() { return ledger }
+
+    // No crash does this. If the file was moved to make way for another day's, then putting it back
+    // would show members the wrong day's prices.
+    fail Problem {
+      message: "{prices_name}: it's missing, so copy {ledger_name} to it, or use a new folder",
+    }
+  }
+
+  if ledger.entries.starts_with(shown.entries) { return ledger }
+  if shown.entries.starts_with(ledger.entries) { return shown }  // It was saved without a ledger.
+  fail Problem { message: "{prices_name}: it doesn't match {ledger_name}" }
 }
 
-// The file is replaced whole. Appending would be cheaper, but a member could then read half a line.
-pub fn save(folder: Path, board: Board) { io.save(path_in(folder), render(board)) }
+// Returns none if there's no such file.
+fn read(folder: Path, name: Str, tick: TickSize) -> Board? {
+  contents = io.read("{folder}/{name}") catch io.Error { reason: :missing, .. } { return none }
+  text = contents.utf8() else fail Problem { message: "{name}: it isn't UTF-8 text" }
+  parse(text, tick) catch problem { fail Problem { message: "{name}: {problem.message}" } }
+}
+
+// Files are replaced whole. Appending would be cheaper, but a member could then read half a line.
+pub fn save(folder: Path, board: Board) {
+  text = render(board)
+
+  // A file can be read a moment before it's safe from a power cut, so the ledger has to come first.
+  io.save("{folder}/{ledger_name}", text)
+  io.save("{folder}/{prices_name}", text)
+}
 
 pub fn note(quote: Quote) -> Text {
   if quote.anchor is some(anchor) { "spread {anchor}/{quote.month}" } else { "own trades" }

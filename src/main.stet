@@ -46,8 +46,7 @@ fn run(options: Options) -> Bool {
 
   outcomes = settlement.run(options.board.path(), chain, trades, tick, options.workers) catch e {
     fail match e {
-      Problem(problem) =>
-        Failure.bad_input("{options.board.text()}/{board_file.name}: {problem.message}")
+      Problem(problem) => Failure.bad_input("{options.board.text()}/{problem.message}")
       else => Failure.cut_short("the board may be incomplete: {e}")
     }
   }

@@ -131,6 +131,48 @@ test "a board that isn't text is reported as damaged" with scenarios {
   })
 }
 
+test "a board with no ledger, or with one that's behind, is built on" with scenarios {
+  with_tool(() => {
+    write_file("day/prices.csv", full_board.lines()[..3].join("\n"))
+    if each(false, true) {
+      write_file("day/prices.ledger", full_board.lines()[..2].join("\n"))
+    }
+
+    finished = run_command(command)
+    expect finished.exit_code == 0 and finished.stdout.count("already published") == 2
+    expect board_text() == full_board and scenarios.read_file("day/prices.ledger") == full_board
+  })
+}
+
+test "a board that its ledger doesn't bear out is left alone" with scenarios {
+  edited = full_board.replace("4519.50,18078,2027-06,-1", "4519.75,18079,2027-06,-2")
+  (name, text, message) = each(
+    ("prices.csv", edited, "prices.csv: it doesn't match prices.ledger"),
+    ("prices.ledger", edited, "prices.csv: it doesn't match prices.ledger"),
+    ("prices.ledger", "", "prices.ledger: the header has no month column"),
+  )
+
+  with_tool(() => {
+    _ = run_command(command)
+    write_file("day/{name}", text)
+    files = (board_text(), scenarios.read_file("day/prices.ledger"))
+    expect run_command(command) == stopped(2, "day/{message}")
+    expect (board_text(), scenarios.read_file("day/prices.ledger")) == files
+  })
+}
+
+test "a board that was moved away is neither started afresh nor put back" with scenarios {
+  with_tool(() => {
+    _ = run_command(command)
+    scenarios.remove_file("day/prices.csv")
+    expect run_command(command) == stopped(
+      2,
+      "day/prices.csv: it's missing, so copy prices.ledger to it, or use a new folder",
+    )
+    expect board_text() is none
+  })
+}
+
 test "a board that can't be written exits with 3" with scenarios {
   with_tool(() => {
     scenarios.set_disk_fault(:full)
