@@ -19,6 +19,12 @@ test "a blank row is ignored wherever it is, and still counts as a line" {
   expect rows_in("name,count\n\"\",\" \"\na,1") == "3:a=1"
 }
 
+test "a blank row is ignored after a byte-order mark, or if its cells are quoted" {
+  expect rows_in("\u{feff},\r\nname,count\r\na,1\r\n") == "3:a=1"
+  expect rows_in("\"\",\"\"\nname,count\na,1\n") == "3:a=1"
+  expect rows_in("name,count\n\"\"\na,1\n") == "3:a=1"
+}
+
 test "a row that's only partly blank is never ignored" {
   expect rows_in("name,count\n,1\n") == "2:=1"
   expect rows_in("name,count\na,\n").starts_with("line 2: count ")
