@@ -25,6 +25,38 @@ test "a blank row is ignored after a byte-order mark, or if its cells are quoted
   expect rows_in("name,count\n\"\"\na,1\n") == "3:a=1"
 }
 
+table BlankCell     | written: Str {
+  empty             | ""
+  spaces            | " \t"
+  no_break_space    | "\u{a0}"
+  quoted            | "\"\""
+  quoted_space      | "\" \""
+  quoted_line_break | "\"\n\""
+}
+
+// Each list of cells is a blank row, and `gaps[i]` has those that come before the file's row i.
+test "blank rows of any kind change nothing but the line numbers" (
+  gaps: [[List<BlankCell>?; 2]; 4],
+  has_byte_order_mark: Bool,
+  has_crlf: Bool,
+) {
+  // The first name has lines that would be blank rows if they weren't inside its quotes.
+  rows: List<Str> = ["name,count", "\"a\n,\n\"\"\nb\",1", "c,2"]
+  end = if has_crlf { "\r\n" } else { "\n" }
+
+  var text = if has_byte_order_mark { "\u{feff}" } else { "" }, lines = List<Int>()
+  for i, gap in gaps {
+    for blank_row in gap {
+      if blank_row is some(cells) { text.add(cells.map(cell => cell.written).join(",") + end) }
+    }
+
+    lines.push(text.count("\n") + 1)
+    if rows.get(i) is some(row) { text.add(row + end) }
+  }
+
+  expect rows_in(text) == "{lines[1]}:a\n,\n\"\nb=1 {lines[2]}:c=2"
+}
+
 test "a row that's only partly blank is never ignored" {
   expect rows_in("name,count\n,1\n") == "2:=1"
   expect rows_in("name,count\na,\n").starts_with("line 2: count ")
