@@ -10,16 +10,14 @@ pub fn problem_at(line: Int, message: Str) -> Problem {
 
 // Passes each row after the header to `handle`, with the number of its line.
 pub fn each_row<T: csv.Csv + Owned>(text: Str, handle: fn(T, Int) fails Problem) fails Problem {
-  tidied = empty_blank_lines(text)
-
   {
+    tidied = empty_blank_rows(text)
     var rows = csv.named_reader(if tidied is some(tidy) { tidy[..] } else { text }, ',')
     for name in csv.column_names<T>() {
       if not rows.names.has(name) { fail Problem { message: "the header has no {name} column" } }
     }
 
     while rows.next() {
-      if rows.row.all(cell => cell.is_blank()) { continue }  // Its cells were quoted.
       handle(rows.decode<T>(csv.RecordOptions { trim_cells: true }), rows.line)
     }
   } catch e {
@@ -31,21 +29,25 @@ pub fn each_row<T: csv.Csv + Owned>(text: Str, handle: fn(T, Int) fails Problem)
   }
 }
 
-// A spreadsheet saves a blank row as ",,", and the reader would refuse one with too few or too many
-// cells. Emptying those lines keeps the others' numbers. Returns none if there's nothing to change,
-// which saves copying a large file.
-fn empty_blank_lines(text: Str) -> Text? {
-  if not text.split('\n').any(line => needs_emptying(line)) { return none }
+// A spreadsheet saves a blank row as ",,", which a named reader would take for the header, or
+// refuse for its number of cells. Emptying those rows' lines keeps the others' numbers. Returns
+// none if there's nothing to change, which saves copying a large file.
+fn empty_blank_rows(text: Str) -> Text? {
+  var rows = csv.reader(text, ','), blank_lines = Set<Int>()
+  while rows.next() {
+    if rows.row.all(cell => cell.is_blank()) {
+      line_breaks = rows.row.sum(cell => cell.count("\n"))
+      for line in rows.line..=rows.line + line_breaks { blank_lines.add(line) }
+    }
+  }
+
+  if blank_lines.is_empty() { return none }
 
   var tidied = ""
-  for line in text.split('\n') {
-    if not needs_emptying(line) { tidied.add(line) }
+  for i, line in text.split('\n').list() {
+    if not blank_lines.has(i + 1) { tidied.add(line) }
     tidied.push('\n')
   }
 
   tidied
-}
-
-fn needs_emptying(line: Str) -> Bool {
-  line != "" and line != "\r" and line.bytes.all(byte => byte == ',' or byte.is_space())
 }

@@ -32,6 +32,7 @@ table BlankCell     | written: Str {
   quoted            | "\"\""
   quoted_space      | "\" \""
   quoted_line_break | "\"\n\""
+  quoted_returns    | "\"\r\r\n\""
 }
 
 // Each list of cells is a blank row, and `gaps[i]` has those that come before the file's row i.
@@ -41,7 +42,7 @@ test "blank rows of any kind change nothing but the line numbers" (
   has_crlf: Bool,
 ) {
   // The first name has lines that would be blank rows if they weren't inside its quotes.
-  rows: List<Str> = ["name,count", "\"a\n,\n\"\"\nb\",1", "c,2"]
+  rows: List<Str> = ["name,count", "\"a\r\n,\n\"\"\n\rb\",1", "c,2"]
   end = if has_crlf { "\r\n" } else { "\n" }
 
   var text = if has_byte_order_mark { "\u{feff}" } else { "" }, lines = List<Int>()
@@ -54,7 +55,7 @@ test "blank rows of any kind change nothing but the line numbers" (
     if rows.get(i) is some(row) { text.add(row + end) }
   }
 
-  expect rows_in(text) == "{lines[1]}:a\n,\n\"\nb=1 {lines[2]}:c=2"
+  expect rows_in(text) == "{lines[1]}:a\r\n,\n\"\n\rb=1 {lines[2]}:c=2"
 }
 
 test "a row that's only partly blank is never ignored" {
