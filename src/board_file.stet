@@ -48,6 +48,14 @@ pub fn load(folder: Path, tick: TickSize) -> Board {
 
 // Returns none if there's no such file.
 fn read(folder: Path, name: Str, tick: TickSize) -> Board? {
+  // A file that's there is never taken for an empty board, which the next save would put over it.
+  claim if succeeds {
+    match result {
+      none => io.read failed io.Error { reason: :missing, .. }
+      some(board) => parse returned board
+    }
+  }
+
   contents = io.read("{folder}/{name}") catch io.Error { reason: :missing, .. } { return none }
   text = contents.utf8() else fail Problem { message: "{name}: it isn't UTF-8 text" }
   parse(text, tick) catch problem { fail Problem { message: "{name}: {problem.message}" } }
