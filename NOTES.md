@@ -12,7 +12,16 @@ SPEC.md leaves these open. Each has the answer that the program gives today.
   applied to every price.
 - **What if a later run's inputs disagree with a published price?** The published price stands and
   the run reports the difference. Nothing new is derived from that month, since the clerk may have
-  mixed up two days. There's no way to correct a published price.
+  mixed up two days. There's no way to correct a published price, since a row that's removed from
+  the end of the board comes back from the ledger.
+- **Does a front month's trade at zero or below count?** Yes. So a spread whose `against` was left
+  empty is averaged in without warning: 10 lots at 100 and 10 at -1 settle at 49.50. The alternative
+  is to refuse the file, which would also refuse a real trade at such a price.
+- **What if the trades file was cut short?** If it still parses, it's settled as it is, even when
+  the last quantity has lost a digit. The alternative is to ask the clerk for a count or a total.
+- **Who may open the board's folder?** Anyone who can may also hold its lock, and a run then waits
+  for as long as they do. The alternative is a lock file that only the clerk can open, which a
+  second clerk's account couldn't share.
 
 ## Rules that must always hold
 1. A derived price never appears on the board before its anchor's price is final there.
@@ -20,9 +29,9 @@ SPEC.md leaves these open. Each has the answer that the program gives today.
    which spread that was.
 3. No price below one tick is published.
 4. Every published price is a whole number of ticks.
-5. Each month is published at most once. Once a member could have seen its price, that never changes,
-   even after a crash, a second run or two runs at once. A power cut can take the newest prices off
-   the board, but only until the next run.
+5. Each month is published at most once. Once a member could have seen its price, that never
+   changes, even after a crash, a second run or two runs at once. A power cut can take the newest
+   prices off the board, but only until the next run.
 6. Every month that can be settled is, and the clerk is told why any other wasn't.
 
 ## Other rules
@@ -46,4 +55,6 @@ SPEC.md leaves these open. Each has the answer that the program gives today.
 - A price is fixed once it's in the ledger, even if the run stops before members see it.
 - A board is invalid if it contradicts its ledger, or if it's missing and the ledger has prices. A
   board with no ledger is taken as it is.
+- A column that someone adds to the board is dropped by the next run.
+- The ledger has its own permissions, so to limit who sees the prices, limit the folder.
 - The board doesn't record its contract or day. A month that's on it but not in the chain stays.

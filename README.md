@@ -74,9 +74,9 @@ grows with the square of the number of months, and 6,000 take about 40 seconds.
 - If it says that a month has no trades or too large a quantity, that's true. Any other reason for a
   refusal is the one that it was given, by the board or for the anchor.
 
-**Saving,** as far as the call that writes the file:
-- A run loads the board once, after taking a lock. Each parsed row keeps its month, ticks and
-  anchor.
+**Saving,** as far as the call that writes the ledger and the board:
+- A run loads the board once, after taking a lock. Each row that's parsed, from the board or its
+  ledger, keeps its month, ticks and anchor. A file that can't be read is never taken for empty.
 - Every board that's saved starts with all that was loaded, even months that aren't in the chain,
   and the board's task never saves less than it has saved before. Nothing else writes a file.
 - The board's task doesn't answer that a price is published until a save that has it has succeeded.
@@ -84,18 +84,20 @@ grows with the square of the number of months, and 6,000 take about 40 seconds.
 ## What's only tested
 - Turning text into rows, and writing the board's file, the report and the exit code. Whole runs are
   compared with a simple model, and so is a second run with other trades and anchors.
+- That a whole file is accepted when its rows are sound.
 - That the parts above are joined up: the workers get this run's chain and trades, each hears the
   answer to its own request, and each is told its anchor's true outcome.
 - That the workers finish, and settle every month that can be settled.
 - That as many months are worked on at once as `--workers` says, and that their publishes match some
   sequential order.
-- That the file never shows a derived month before its anchor, at any step, and that published
-  prices survive kills, power cuts, failing disks and several runs at once.
+- That the file never shows a derived month before its anchor, at any step.
+- That a price which members have seen is never replaced, through kills, power cuts, failing disks
+  and several runs at once. That rests on holding the lock, and on saving the ledger first.
 
 Nothing checks that the averaging runs on several processor cores, since the simulated machine
-doesn't show it. That affects only the speed.
+doesn't show it. That affects only the speed, and little, since reading the trades takes far longer.
 
 ## What's checked on each run
 An existing board and its ledger are checked against the board's rules when they're loaded, and one
-has to start with all of the other. That can't tell if someone has made the same edit to both, or has
-removed the ledger as well as the last rows.
+has to start with all of the other. That can't tell if someone has made the same edit to both, or
+has removed the ledger as well as the last rows.

@@ -10,7 +10,7 @@ import ./report
 import ./settlement { WorkerCount }
 import ./trades as trade_files
 
-// The board is read once, under its folder's lock, and is only ever saved with all that it had.
+// The board is read once, after a lock is taken, and is only ever saved with all that it had.
 claim before board_file.load(_, _) { io.lock returned _ and board_file.load never called }
 
 claim before board_file.save(_, saved) {
