@@ -30,6 +30,7 @@ const full_report = """
   """
 
 const some_unsettled = "settle: some months are refused or disputed\n"
+const needs_price = "a trade with no against needs a price above zero"
 
 fn with_tool(scene: fn()) {
   files = [("chain.csv", chain_text.bytes), ("trades.csv", trades_text.bytes)]
@@ -111,6 +112,49 @@ test "bad input exits with 2 and publishes nothing" with scenarios {
     expect run_command(command)
       == stopped(2, "trades.csv: line 6: the price isn't a whole number of ticks")
     expect board_text() is none
+  })
+}
+
+test "a spread whose second month was left out is refused" with scenarios {
+  rows = """
+    2027-03,,4512.25,30
+    2027-03,,4513.25,10
+    2027-03,,-6.75,5
+    2027-03,2027-06,-6.75,5
+    2027-06,2027-09,-0.25,2
+
+    """
+
+  with_tool(() => {
+    write_file("trades.csv", trades_header + rows)
+    expect run_command(command) == stopped(2, "trades.csv: line 4: {needs_price}")
+    expect board_text() is none
+
+    write_file("trades.csv", trades_header + rows.replace(",,-6.75", ",2027-06,-6.75"))
+    expect run_command(command) == CommandResult { stdout: full_report }
+  })
+}
+
+test "a deferred month's own trade at zero is refused, though it wouldn't be used" with scenarios {
+  with_tool(() => {
+    write_file("trades.csv", trades_text + "2027-06,,0,18\n")
+    expect run_command(command) == stopped(2, "trades.csv: line 6: {needs_price}")
+    expect board_text() is none
+  })
+}
+
+test "a month may trade at one tick, and a spread at zero" with scenarios {
+  rows = "2027-03,,0.25,1\n2027-03,2027-06,0,3\n2027-06,2027-09,0.25,2\n"
+  stdout = """
+    2027-03 published at 0.25 from own trades
+    2027-06 published at 0.25 from spread 2027-03/2027-06 at 0.00
+    2027-09 REFUSED: its price would be below one tick
+
+    """
+
+  with_tool(() => {
+    write_file("trades.csv", trades_header + rows)
+    expect run_command(command) == CommandResult { exit_code: 1, stdout, stderr: some_unsettled }
   })
 }
 
