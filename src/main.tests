@@ -375,12 +375,24 @@ fn board_rows() -> List<Text> {
   text.lines()[1..].map(line => Text(line))
 }
 
+// Plays a clerk who is refused once for each trade with no `against` at zero or below, and who then
+// gives it a price above zero. Returns the day as it's been corrected.
+fn correct_refused_trades(take day: SampleDay) -> SampleDay {
+  before = board_text()
+  while day.trades.find_where(trade => trade.against is none and trade.ticks <= 0) is some(i) {
+    expect run_day(day) == stopped(2, "trades.csv: line {i + 2}: {needs_price}")
+    expect board_text() == before
+    day.trades[i].ticks = 1 - day.trades[i].ticks
+  }
+
+  day
+}
+
 test "the board matches a simple model" (anchor_choices: [u8; 4], samples: [Sample; 12])
     with scenarios {
-  day = sample_day(anchor_choices, samples)
-  expected = [1, 2, 3, 4].filter_map(month => model_row(month, day))
-
   with_tool(() => {
+    day = correct_refused_trades(sample_day(anchor_choices, samples))
+    expected = [1, 2, 3, 4].filter_map(month => model_row(month, day))
     expect run_day(day).exit_code == if expected.size == 4 { 0 } else { 1 }
     expect board_rows().sorted() == expected
   })
@@ -419,11 +431,11 @@ test "a second run with other inputs matches a simple model" (
 ) with scenarios {
   var later_choices = anchor_choices
   later_choices[moved - 1] = new_choice
-  day = sample_day(later_choices, samples)
 
   with_tool(() => {
-    _ = run_day(sample_day(anchor_choices, samples[..early_count]))
+    _ = run_day(correct_refused_trades(sample_day(anchor_choices, samples[..early_count])))
     earlier = board_rows()
+    day = correct_refused_trades(sample_day(later_choices, samples))
     finished = run_day(day)
 
     var added = List<Text>(), exit_code = 0

@@ -26,6 +26,14 @@ pub type Trades {
   claim every link in @links {
     @by_month.get(link.month) is some(fills) and are_fills_of(link, fills, @rows, @tick)
   }
+  // Only a spread can be at zero or below, even among the trades that no month settles from.
+  claim every trade in @rows { trade.against is not none or trade.price > 0 }
+  // A front month's average is never pulled down by a price at which no month could settle.
+  claim every link in @links {
+    if link.anchor is none {
+      @by_month.get(link.month) is some(fills) and every fill in fills { fill.ticks >= 1 }
+    }
+  }
 
 // A front month settles from its own trades, and a deferred one from spreads against its anchor.
 spec fn settles(trade: Trade, link: Link) -> Bool {
