@@ -14,9 +14,6 @@ SPEC.md leaves these open. Each has the answer that the program gives today.
   the run reports the difference. Nothing new is derived from that month, since the clerk may have
   mixed up two days. There's no way to correct a published price, since a row that's removed from
   the end of the board comes back from the ledger.
-- **Does a front month's trade at zero or below count?** Yes. So a spread whose `against` was left
-  empty is averaged in without warning: 10 lots at 100 and 10 at -1 settle at 49.50. The alternative
-  is to refuse the file, which would also refuse a real trade at such a price.
 - **What if the trades file was cut short?** If it still parses, it's settled as it is, even when
   the last quantity has lost a digit. The alternative is to ask the clerk for a count or a total.
 - **Who may open the board's folder?** Anyone who can may also hold its lock, and a run then waits
@@ -33,6 +30,8 @@ SPEC.md leaves these open. Each has the answer that the program gives today.
    changes, even after a crash, a second run or two runs at once. A power cut can take the newest
    prices off the board, but only until the next run.
 6. Every month that can be settled is, and the clerk is told why any other wasn't.
+7. A trade with no `against` at zero or below never counts toward a price, and is never dropped
+   without a word.
 
 ## Other rules
 - A month is written as 2027-03, and has at most one anchor.
@@ -40,6 +39,8 @@ SPEC.md leaves these open. Each has the answer that the program gives today.
   has a circle of anchors.
 - The trades are invalid if any is between two ticks, names a month that isn't in the chain, is a
   spread of a month against itself, or has a quantity below 1.
+- A row with no `against` and a price of zero or below is reported for that only if it has no other
+  mistake.
 - A deferred month's own trades, and spreads that don't join a month to its anchor, aren't used.
 - A month with no usable trades is refused. So is each month derived from a refused one. The other
   months are still published.

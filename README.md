@@ -30,7 +30,12 @@ It prints a line for each month, and members read day/prices.csv:
     2027-09,4519.50,18078,2027-06,-1,spread 2027-06/2027-09
 
 - In the chain, a month with no anchor is a front month. The rows may be in any order.
-- A trade with `against` is a spread, whose price is `month` minus `against`.
+- A trade with `against` is a spread, whose price is `month` minus `against`. It may be zero or
+  negative.
+- A trade with no `against` needs a price above zero, in any month, or the file is invalid. That
+  catches a spread whose `against` was left empty only if it's zero or negative. **A positive one
+  can't be told from a real trade,** so it's averaged into a front month's price, or goes unused if
+  its month is deferred.
 - Several trades make one price by their average, weighted by quantity, to the nearest tick.
 - Use one board folder for each contract and day. Running again keeps what's published and adds
   what's missing, so do that after a crash, or after adding a late spread to the trades.
@@ -62,7 +67,8 @@ grows with the square of the number of months, and 6,000 take about 40 seconds.
 - A front month gets all its own trades, and a deferred month all its spreads against its anchor,
   priced as the anchor minus the month. Neither gets any other trade, and no trade counts twice.
 - A trade is refused just when it names a month outside the chain, is a spread of a month against
-  itself, or is between two ticks.
+  itself, is between two ticks, or has no `against` and a price of zero or below. So every trade in
+  a front month's average is at least one tick.
 - Prices convert to and from ticks exactly. An average is the nearest tick to the weighted mean of
   its trades, and is within their range.
 

@@ -100,6 +100,11 @@ fn Trades.add(edit self, trade: Trade, line: Int) fails Problem {
   ticks = prices.to_ticks(price, @tick)
     else fail problem_at(line, "the price isn't a whole number of ticks")
 
+  // This is most likely a spread whose second month was left out.
+  if against is none and ticks <= 0 {
+    fail problem_at(line, "a trade with no against needs a price above zero")
+  }
+
   match against {
     none if @anchors[month] is none => @by_month[month].push(Fill { ticks, quantity })
     some(leg) if @anchors[leg] == month => @by_month[leg].push(Fill { ticks, quantity })
@@ -115,6 +120,7 @@ spec fn is_valid(trade: Trade, links: [Link], tick: TickSize) -> Bool {
     and (trade.against is none or any link in links { trade.against == link.month })
     and trade.against != trade.month
     and trade.price.units % tick.units == 0
+    and (trade.against is not none or trade.price > 0)
 }
 
 pub fn read(text: Str, chain: Chain, tick: TickSize) -> Trades {

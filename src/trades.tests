@@ -36,6 +36,19 @@ test "a trade that can't be right is refused, even if it wouldn't be used" {
   expect problem_in("2027-06,,100.10,1") == "line 2: the price isn't a whole number of ticks"
 }
 
+test "only a spread may be at zero or below" {
+  price = each("0", "-0.00", "-0.25", "-9000000000")
+  expect problem_in("{each(march, june)},{each("", " ", "\"\"")},{price},1")
+    == "line 2: a trade with no against needs a price above zero"
+  expect problem_in("2027-03,{each(june, september)},{price},1") == "accepted"
+}
+
+test "a row's other mistake is reported ahead of a price at zero or below" {
+  expect problem_in("2027-04,,-1,1") == "line 2: 2027-04 isn't in the chain"
+  expect problem_in("2027-03,,-0.10,1") == "line 2: the price isn't a whole number of ticks"
+  expect problem_in("2027-03,,-1,0").starts_with("line 2: quantity ")
+}
+
 test "a number is never rounded or stretched to fit" {
   price = each("100.2500000001", "9000000000.25", "1e30", "NaN", "")
   expect problem_in("2027-03,,{price},1").starts_with("line 2: price ")
