@@ -3,28 +3,14 @@
 ## Open questions
 SPEC.md leaves these open. Each has the answer that the program gives today.
 
-- **How do several trades make one price?** By their average, weighted by quantity, over the whole
-  trades file. It's rounded to the nearest tick, and a tie goes away from zero. A spread is rounded
-  before it's subtracted. If only a closing window should count, the clerk loads only that window.
-- **What if a spread was traded with the anchor as its second leg?** Its price is negated, so that
-  a spread is always the anchor minus the derived month, even when the anchor is the later month.
-- **May a front month settle below one tick?** No. SPEC.md says this of derived prices, and it's
-  applied to every price.
-- **What if a later run's inputs disagree with a published price?** The published price stands and
-  the run reports the difference. Nothing new is derived from that month, since the clerk may have
-  mixed up two days. There's no way to correct a published price, since a row that's removed from
-  the end of the board comes back from the ledger.
 - **What if the trades file was cut short?** If it still parses, it's settled as it is, even when
   the last quantity has lost a digit. The alternative is to ask the clerk for a count or a total.
-- **Who may open the board's folder?** Anyone who can may also hold its lock, and a run then waits
-  for as long as they do. The alternative is a lock file that only the clerk can open, which a
-  second clerk's account couldn't share.
 
 ## Rules that must always hold
 1. A derived price never appears on the board before its anchor's price is final there.
 2. A derived price in ticks is its anchor's price in ticks minus the spread's, and the board says
    which spread that was.
-3. No price below one tick is published.
+3. No price below one tick is published, for a front month or a derived one.
 4. Every published price is a whole number of ticks.
 5. Each month is published at most once. Once a member could have seen its price, that never
    changes, even after a crash, a second run or two runs at once. A power cut can take the newest
@@ -41,6 +27,11 @@ SPEC.md leaves these open. Each has the answer that the program gives today.
   spread of a month against itself, or has a quantity below 1.
 - A row with no `against` and a price of zero or below is reported for that only if it has no other
   mistake.
+- Several trades make one price by their average, weighted by quantity, over the whole trades file.
+  It's rounded to the nearest tick, and a tie goes away from zero. A spread is rounded before it's
+  subtracted.
+- A spread with the anchor as its second leg is negated, so that it's always the anchor minus the
+  derived month, even when the anchor is the later month.
 - A deferred month's own trades, and spreads that don't join a month to its anchor, aren't used.
 - A month with no usable trades is refused. So is each month derived from a refused one. The other
   months are still published.
@@ -50,6 +41,8 @@ SPEC.md leaves these open. Each has the answer that the program gives today.
   month's total quantity has to fit in 64 bits.
 - The board lists months in the order in which they were published, which can vary between runs
   with several workers. Prices have as many decimal places as the tick size.
+- A published price stands, and can't be corrected. A run that disagrees with it reports it as
+  disputed, and derives nothing new from it, since the clerk may have mixed up two days.
 - A later run agrees with a published month only if it finds the same anchor and the same ticks.
   Reaching the same price from another anchor is a dispute, since the board's note would be wrong.
 - Runs on one board take turns: a second waits until the first has finished with it.
@@ -57,5 +50,6 @@ SPEC.md leaves these open. Each has the answer that the program gives today.
 - A board is invalid if it contradicts its ledger, or if it's missing and the ledger has prices. A
   board with no ledger is taken as it is.
 - A column that someone adds to the board is dropped by the next run.
-- The ledger has its own permissions, so to limit who sees the prices, limit the folder.
+- The lock and the prices are protected by the folder's permissions alone. Anyone who can open it
+  can hold the lock and keep a run waiting, and the ledger doesn't take on the board's permissions.
 - The board doesn't record its contract or day. A month that's on it but not in the chain stays.
