@@ -1,10 +1,10 @@
 # Notes
 
 ## Open questions
-SPEC.md leaves these open. Each has the answer that the program gives today.
-
-- **What if the trades file was cut short?** If it still parses, it's settled as it is, even when
-  the last quantity has lost a digit. The alternative is to ask the clerk for a count or a total.
+- **What if the chain was cut short, or an anchor was left out?** Today, a month whose anchor is
+  empty is a front month, so it's published for good from its own trades if it has any. `--lots`
+  checks only the trades. The alternative is to have `--lots` require the chain's last line break
+  too, which would catch a cut, though not an anchor that was never typed.
 
 ## Rules that must always hold
 1. A derived price never appears on the board before its anchor's price is final there.
@@ -18,6 +18,9 @@ SPEC.md leaves these open. Each has the answer that the program gives today.
 6. Every month that can be settled is, and the clerk is told why any other wasn't.
 7. A trade with no `against` at zero or below never counts toward a price, and is never dropped
    without a word.
+8. If `--lots` gives the whole file's total, a copy that was cut off anywhere before the end of its
+   last trade publishes nothing.
+9. A sound trades file settles the same with the right `--lots` as with none.
 
 ## Other rules
 - A month is written as 2027-03, and has at most one anchor.
@@ -27,6 +30,10 @@ SPEC.md leaves these open. Each has the answer that the program gives today.
   spread of a month against itself, or has a quantity below 1.
 - A row with no `against` and a price of zero or below is reported for that only if it has no other
   mistake.
+- `--lots` is a whole number from 0 to 9223372036854775807. With it, the trades are invalid unless
+  all their quantities total exactly that, and the file ends with a line break, even after a blank
+  row. Without it, neither is checked.
+- An invalid input leaves the board as it was and prints no report, even if every month is on it.
 - Several trades make one price by their average, weighted by quantity, over the whole trades file.
   It's rounded to the nearest tick, and a tie goes away from zero. A spread is rounded before it's
   subtracted.
