@@ -20,7 +20,7 @@ spreads against its anchor month, once the anchor's price is final on the board.
     2027-03,2027-06,-6.75,5
     2027-06,2027-09,-0.25,2
     END
-    tmp/main --chain chain.csv --trades trades.csv --tick 0.25 --board day
+    tmp/main --chain chain.csv --trades trades.csv --tick 0.25 --board day --lots 47
 
 It prints a line for each month, and members read day/prices.csv:
 
@@ -42,6 +42,9 @@ It prints a line for each month, and members read day/prices.csv:
 - Each price goes into day/prices.ledger before members can see it. If a power cut or an edit takes
   the last rows off prices.csv, the next run puts them back. Don't edit either file.
 - `--workers N` sets how many months are worked on at once. It's 4 by default.
+- `--lots N` checks the trades file against the day's volume. The quantities of all its rows have to
+  total N, counting each spread once and including trades that no month settles from, and it has to
+  end with a line break. Without `--lots`, a file that was cut short is settled if it still parses.
 
 | Exit code | Meaning |
 |-|-|

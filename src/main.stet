@@ -1,4 +1,4 @@
-// settle --chain FILE --trades FILE --tick SIZE --board FOLDER [--workers N]
+// settle --chain FILE --trades FILE --tick SIZE --board FOLDER [--workers N] [--lots N]
 import cli
 import io
 import system
@@ -8,7 +8,7 @@ import ./input { Problem }
 import ./prices { TickSize }
 import ./report
 import ./settlement { WorkerCount }
-import ./trades as trade_files
+import ./trades as trade_files { LotCount }
 
 // The board is read once, after a lock is taken, and is only ever saved with all that it had.
 claim before board_file.load(_, _) { io.lock returned _ and board_file.load never called }
@@ -26,6 +26,7 @@ data Options {
   tick: TickSize,            // the contract's smallest step in price, such as 0.25
   board: cli.File,           // the folder for this contract and day, where members read prices.csv
   workers: WorkerCount = 4,  // how many months to work on at once
+  lots: LotCount?,           // the day's volume, to check that the trades file is whole
 }
 
 Options is cli.Cli { tick as "--tick SIZE", board as "--board FOLDER" }
@@ -42,7 +43,7 @@ fn read_file<T: Owned>(file: cli.File, parse: fn(Str) -> T fails Problem) -> T {
 fn run(options: Options) -> Bool {
   tick = options.tick
   chain = read_file(options.chain, text => chains.read(text))
-  trades = read_file(options.trades, text => trade_files.read(text, chain, tick))
+  trades = read_file(options.trades, text => trade_files.read(text, chain, tick, options.lots))
 
   outcomes = settlement.run(options.board.path(), chain, trades, tick, options.workers) catch e {
     fail match e {

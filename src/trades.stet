@@ -10,8 +10,11 @@ import ./prices { Price, TickSize }
 data Trade { month: YearMonth, against: YearMonth?, price: Price, quantity: Quantity }
 Trade is csv.Csv
 
+pub type LotCount = Int where it >= 0
+
 pub type Trades {
   tick: TickSize,
+  lots: i128,  // It's wide, since a total beyond 64 bits is only a mistake if it's checked.
   anchors: Map<YearMonth, YearMonth?>,
   by_month: Map<YearMonth, List<Fill>>,
   links: ProofOnly<List<Link>>,
@@ -26,6 +29,7 @@ pub type Trades {
   claim every link in @links {
     @by_month.get(link.month) is some(fills) and are_fills_of(link, fills, @rows, @tick)
   }
+  claim @lots == lots_in(@rows)
   // Only a spread can be at zero or below, even among the trades that no month settles from.
   claim every trade in @rows { trade.against is not none or trade.price > 0 }
   // A front month's average is never pulled down by a price at which no month could settle.
@@ -61,11 +65,14 @@ spec fn are_fills_of(link: Link, fills: [Fill], rows: [Trade], tick: TickSize) -
       .map(trade => (price_for(trade, link), trade.quantity))
 }
 
+spec fn lots_in(rows: [Trade]) -> Int { rows.sum(trade => trade.quantity) }
+
 fn Trades.new(chain: Chain, tick: TickSize) -> Trades {
   claim result.links == chain.links and result.tick == tick and result.rows.is_empty()
 
   Trades {
     tick,
+    lots: 0,
     anchors: Map.of(chain.links, link => (link.month, link.anchor)),
     by_month: Map.of(chain.links, link => (link.month, List<Fill>())),
     links: proof_only(chain.links),
@@ -112,6 +119,7 @@ fn Trades.add(edit self, trade: Trade, line: Int) fails Problem {
     else => {}
   }
 
+  @lots += quantity
   @rows = proof_only(@rows + [trade])
 }
 
@@ -123,8 +131,26 @@ spec fn is_valid(trade: Trade, links: [Link], tick: TickSize) -> Bool {
     and (trade.against is not none or trade.price > 0)
 }
 
-pub fn read(text: Str, chain: Chain, tick: TickSize) -> Trades {
+// Refuses a file that may have been cut short. A cut between rows lowers the total, but one inside
+// the last cell needn't, since that may be a price.
+fn Trades.check_whole(self, text: Str, lots: LotCount) fails Problem {
+  claim succeeds == (text.ends_with("\n") and lots_in(@rows) == lots)
+
+  if not text.ends_with("\n") {
+    fail Problem { message: "it doesn't end with a line break, so it may be cut short" }
+  }
+
+  if @lots != lots {
+    fail Problem { message: "its quantities total {@lots} lots, not {lots}" }
+  }
+}
+
+// `lots` is the day's volume, if the clerk gave it.
+pub fn read(text: Str, chain: Chain, tick: TickSize, lots: LotCount? = none) -> Trades {
   claim if succeeds { result.links == chain.links and result.tick == tick }
+  claim if succeeds and lots is some(total) {
+    text.ends_with("\n") and lots_in(result.rows) == total
+  }
 
   // No row that was parsed is dropped, changed or counted twice.
   claim if succeeds {
@@ -133,6 +159,7 @@ pub fn read(text: Str, chain: Chain, tick: TickSize) -> Trades {
 
   var trades = Trades.new(chain, tick)
   input.each_row<Trade>(text, (trade, line) => trades.add(trade, line))
+  if lots is some(total) { trades.check_whole(text, total) }
   trades
 }
 

@@ -1,13 +1,13 @@
 import ./chain as chains
 import ./samples { june, march, september }
 
-fn read_rows(rows: Str) -> Trades {
+fn read_rows(rows: Str, lots: LotCount? = none) -> Trades {
   chain = chains.read("month,anchor\n2027-03,\n2027-06,2027-03\n2027-09,2027-06\n")
-  read("month,against,price,quantity\n{rows}", chain, 0.25)
+  read("month,against,price,quantity\n{rows}", chain, 0.25, lots)
 }
 
-fn problem_in(row: Str) -> Text {
-  _ = read_rows(row) catch e { return e.message }
+fn problem_in(row: Str, lots: LotCount? = none) -> Text {
+  _ = read_rows(row, lots) catch e { return e.message }
   "accepted"
 }
 
@@ -53,6 +53,19 @@ test "a number is never rounded or stretched to fit" {
   price = each("100.2500000001", "9000000000.25", "1e30", "NaN", "")
   expect problem_in("2027-03,,{price},1").starts_with("line 2: price ")
   expect problem_in("2027-03,,100,{each("0", "-1", "1.5", "")}").starts_with("line 2: quantity ")
+}
+
+test "a total may be anything from 0 to the largest that fits in 64 bits" {
+  expect problem_in("", lots: 0) == "accepted"
+  expect problem_in("2027-03,,1,9223372036854775806\n2027-06,,1,1\n", lots: Int.max_value())
+    == "accepted"
+}
+
+test "a larger total never wraps round, and is refused only if it's checked" {
+  rows = "2027-03,,1,9223372036854775807\n2027-06,,1,9223372036854775807\n2027-09,,1,7\n"
+  lots = each(5, Int.max_value())
+  expect problem_in(rows, lots) == "its quantities total 18446744073709551621 lots, not {lots}"
+  expect problem_in(rows) == "accepted"
 }
 
 test "a damaged file is read or refused, with no panic" (position: u8, new_byte: u8?) {
