@@ -414,7 +414,7 @@ fn sample_day(anchor_choices: [u8; 4], samples: [Sample]) -> SampleDay {
   SampleDay { anchors, trades }
 }
 
-fn run_day(day: SampleDay) -> CommandResult {
+fn run_day(day: SampleDay, gives_lots: Bool = false) -> CommandResult {
   var chain = "month,anchor\n", rows = copy trades_header
   for i, anchor in day.anchors { chain.add("{month_cell(i + 1)},{month_cell(anchor)}\n") }
   for SampleTrade { month, against, ticks, lots } in day.trades {
@@ -423,7 +423,8 @@ fn run_day(day: SampleDay) -> CommandResult {
 
   write_file("chain.csv", chain)
   write_file("trades.csv", rows)
-  run_command(command)
+  option = if gives_lots { " --lots {day.trades.sum(trade => trade.lots)}" } else { "" }
+  run_command(command + option)
 }
 
 fn board_rows() -> List<Text> {
@@ -444,12 +445,15 @@ fn correct_refused_trades(take day: SampleDay) -> SampleDay {
   day
 }
 
-test "the board matches a simple model" (anchor_choices: [u8; 4], samples: [Sample; 12])
-    with scenarios {
+test "the board matches a simple model" (
+  anchor_choices: [u8; 4],
+  samples: [Sample; 12],
+  gives_lots: Bool,
+) with scenarios {
   with_tool(() => {
     day = correct_refused_trades(sample_day(anchor_choices, samples))
     expected = [1, 2, 3, 4].filter_map(month => model_row(month, day))
-    expect run_day(day).exit_code == if expected.size == 4 { 0 } else { 1 }
+    expect run_day(day, gives_lots).exit_code == if expected.size == 4 { 0 } else { 1 }
     expect board_rows().sorted() == expected
   })
 }

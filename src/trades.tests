@@ -74,3 +74,43 @@ test "a damaged file is read or refused, with no panic" (position: u8, new_byte:
   if new_byte is some(byte) { rows[index] = byte } else { rows.truncate(index) }
   _ = problem_in(rows.utf8_lossy())
 }
+
+type Column = month | against | price | quantity | comment
+type SampleLots = Int where 1 <= it <= 120
+data SampleRow { is_spread: Bool, lots: SampleLots, is_quoted: Bool, has_blank_row: Bool }
+
+// A cut can leave a shorter number that still parses, or end at a comment's own line break.
+fn cell_for(row: SampleRow, column: Column) -> Text {
+  text: Text = match column {
+    :month => "2027-03"
+    :against => if row.is_spread { "2027-06" } else { "" }
+    :price => "4512.25"
+    :quantity => "{row.lots}"
+    :comment => if row.is_quoted { "late\nfill" } else { "late" }
+  }
+
+  if row.is_quoted { "\"{text}\"" } else { text }
+}
+
+test "with the whole file's total, a copy that's cut anywhere in its trades is refused" (
+  rows: [SampleRow; 3],
+  last_column: Column,
+  has_crlf: Bool,
+) {
+  columns = Column.all.filter(column => column != last_column) + [last_column]
+  end = if has_crlf { "\r\n" } else { "\n" }
+  var text = columns.map(column => column.name).join(",") + end, trades_end = 0
+  for row in rows {
+    text.add(columns.map(column => cell_for(row, column)).join(",") + end)
+    trades_end = text.size
+    if row.has_blank_row { text.add(",,{end}") }
+  }
+
+  chain = chains.read("month,anchor\n2027-03,\n2027-06,2027-03\n")
+  lots = rows.sum(row => row.lots)
+  for size in 0..trades_end {
+    expect read(text[..size], chain, 0.25, lots) fails Problem { .. }
+  }
+
+  expect read(text, chain, 0.25, lots).by_month == read(text, chain, 0.25).by_month
+}

@@ -20,10 +20,19 @@ BEGIN {
   }
 }'
 
+# A copy that lacks only the last trade is refused.
+lots=$(awk -F, 'NR > 1 { total += $4 } END { print total }' trades.csv)
+sed '$d' trades.csv > short.csv
+code=0
+"$PROGRAM" --chain chain.csv --trades short.csv --tick 0.25 --board day --lots "$lots" 2> err || code=$?
+[ "$code" = 2 ]
+grep -qxF "settle: short.csv: its quantities total $((lots - 3)) lots, not $lots" err
+[ ! -e day ]
+
 pids=
 for workers in 1 4 64; do
   "$PROGRAM" --chain chain.csv --trades trades.csv --tick 0.25 --board day --workers "$workers" \
-    > "report.$workers" &
+    --lots "$lots" > "report.$workers" &
   pids="$pids $!"
 done
 
