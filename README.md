@@ -72,6 +72,9 @@ grows with the square of the number of months, and 6,000 take about 40 seconds.
 - A trade is refused just when it names a month outside the chain, is a spread of a month against
   itself, is between two ticks, or has no `against` and a price of zero or below. So every trade in
   a front month's average is at least one tick.
+- With `--lots`, no month is worked on unless the quantities of all the trades total exactly that,
+  which they can't if it's the whole file's total and the last trades are lost. That check refuses a
+  file just when it has another total, or doesn't end with a line break.
 - Prices convert to and from ticks exactly. An average is the nearest tick to the weighted mean of
   its trades, and is within their range.
 
@@ -93,7 +96,10 @@ grows with the square of the number of months, and 6,000 take about 40 seconds.
 ## What's only tested
 - Turning text into rows, and writing the board's file, the report and the exit code. Whole runs are
   compared with a simple model, and so is a second run with other trades and anchors.
-- That a whole file is accepted when its rows are sound.
+- That a whole file is accepted when its rows are sound, and settles the same with the right
+  `--lots` as with none.
+- That with the whole file's total, a copy that's cut at any byte of its trades is refused, even
+  inside a cell.
 - That the parts above are joined up: the workers get this run's chain and trades, each hears the
   answer to its own request, and each is told its anchor's true outcome.
 - That the workers finish, and settle every month that can be settled.

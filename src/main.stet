@@ -41,6 +41,11 @@ fn read_file<T: Owned>(file: cli.File, parse: fn(Str) -> T fails Problem) -> T {
 
 // Returns whether every month is settled. Both inputs are checked before anything is published.
 fn run(options: Options) -> Bool {
+  // No month is worked on unless the trades have the total that the clerk gave.
+  claim before settlement.run(_, _, trades, _, _) {
+    if options.lots is some(lots) { trades.has_total(lots) }
+  }
+
   tick = options.tick
   chain = read_file(options.chain, text => chains.read(text))
   trades = read_file(options.trades, text => trade_files.read(text, chain, tick, options.lots))

@@ -66,6 +66,7 @@ spec fn are_fills_of(link: Link, fills: [Fill], rows: [Trade], tick: TickSize) -
 }
 
 spec fn lots_in(rows: [Trade]) -> Int { rows.sum(trade => trade.quantity) }
+pub spec fn Trades.has_total(self, lots: Int) -> Bool { lots_in(@rows) == lots }
 
 fn Trades.new(chain: Chain, tick: TickSize) -> Trades {
   claim result.links == chain.links and result.tick == tick and result.rows.is_empty()
@@ -134,7 +135,7 @@ spec fn is_valid(trade: Trade, links: [Link], tick: TickSize) -> Bool {
 // Refuses a file that may have been cut short. A cut between rows lowers the total, but one inside
 // the last cell needn't, since that may be a price.
 fn Trades.check_whole(self, text: Str, lots: LotCount) fails Problem {
-  claim succeeds == (text.ends_with("\n") and lots_in(@rows) == lots)
+  claim succeeds == (text.ends_with("\n") and @has_total(lots))
 
   if not text.ends_with("\n") {
     fail Problem { message: "it doesn't end with a line break, so it may be cut short" }
@@ -148,9 +149,7 @@ fn Trades.check_whole(self, text: Str, lots: LotCount) fails Problem {
 // `lots` is the day's volume, if the clerk gave it.
 pub fn read(text: Str, chain: Chain, tick: TickSize, lots: LotCount? = none) -> Trades {
   claim if succeeds { result.links == chain.links and result.tick == tick }
-  claim if succeeds and lots is some(total) {
-    text.ends_with("\n") and lots_in(result.rows) == total
-  }
+  claim if succeeds and lots is some(total) { text.ends_with("\n") and result.has_total(total) }
 
   // No row that was parsed is dropped, changed or counted twice.
   claim if succeeds {
@@ -161,6 +160,12 @@ pub fn read(text: Str, chain: Chain, tick: TickSize, lots: LotCount? = none) -> 
   input.each_row<Trade>(text, (trade, line) => trades.add(trade, line))
   if lots is some(total) { trades.check_whole(text, total) }
   trades
+}
+
+// A file that has lost its last trades never has the whole file's total.
+pub proof fn lost_trades_lower_the_total(kept: [Trade], lost: [Trade]) {
+  require not lost.is_empty()
+  claim lots_in(kept) < lots_in(kept + lost)
 }
 
 // No trade is counted toward two months.
