@@ -1,15 +1,16 @@
 # Notes
 
 ## Open questions
-- **What if the chain was cut short, or an anchor was left out?** Today, a month whose anchor is
-  empty is a front month, so it's published for good from its own trades if it has any. `--lots`
-  checks only the trades. The alternative is to have `--lots` require the chain's last line break
-  too, which would catch a cut, though not an anchor that was never typed.
+- **Which comes first, when a source's quantity is too large to count and the month that it's
+  against is refused or disputed too?** The rule for sources passes it over, but a run with no
+  backups and no `--previous` has to go on refusing the month for its quantity. Today, it's passed
+  over if the month has another source, and refuses the month for its quantity if it hasn't.
 
 ## Rules that must always hold
-1. A derived price never appears on the board before its anchor's price is final there.
-2. A derived price in ticks is its anchor's price in ticks minus the spread's, and the board says
-   which spread that was.
+1. From any source, a derived price never appears on the board before the price that it's derived
+   from is final there.
+2. A derived price in ticks is that price in ticks minus the spread's, and the board says which
+   spread that was. A previous spread is never shown as traded today.
 3. No price below one tick is published, for a front month or a derived one.
 4. Every published price is a whole number of ticks.
 5. Each month is published at most once. Once a member could have seen its price, that never
@@ -21,11 +22,29 @@
 8. If `--lots` gives the whole file's total, a copy that was cut off anywhere before the end of its
    last trade publishes nothing.
 9. A sound trades file settles the same with the right `--lots` as with none.
+10. A month is never published from a later source when an earlier one could serve, so the same
+    inputs give the same prices with any number of workers, and after a crash.
+11. With no backups and no `--previous`, a deferred month has one source and at most one reason for
+    a refusal, and the fallbacks change nothing in the board, the report or its order.
 
 ## Other rules
-- A month is written as 2027-03, and has at most one anchor.
-- A chain is invalid if it's empty, lists a month twice, names an anchor that it doesn't list, or
-  has a circle of anchors.
+- A month is written as 2027-03, and has at most one anchor and one backup.
+- A chain is invalid if it's empty, lists a month twice, names an anchor or a backup that it doesn't
+  list, gives a front month a backup, gives a month its anchor as its backup, or has a circle of
+  anchors and backups.
+- The report lists each month after its anchor and its backup.
+- `--previous` is invalid if it can't be read, or wouldn't be accepted as a board at today's tick
+  size, even when no month needs it. It may have months that aren't in the chain. It's only read,
+  and no ledger beside it is looked at.
+- A previous spread is the anchor's or backup's ticks in that file minus the month's, whatever fixed
+  them that day. It exists only if both months are there.
+- A deferred month's sources are today's spreads against its anchor, then against its backup, then
+  the previous spread against its anchor, then against its backup. They're never blended. A front
+  month has only its own trades.
+- A source is passed over if it has no spread, or else if the month that it's against is refused or
+  disputed. Any other failure refuses the month for that reason alone, and no later source is tried.
+- If every source is passed over, the refusal gives their reasons in order, without repeats, joined
+  by `; `. The other months are still published.
 - The trades are invalid if any is between two ticks, names a month that isn't in the chain, is a
   spread of a month against itself, or has a quantity below 1.
 - A row with no `against` and a price of zero or below is reported for that only if it has no other
@@ -37,21 +56,22 @@
 - Several trades make one price by their average, weighted by quantity, over the whole trades file.
   It's rounded to the nearest tick, and a tie goes away from zero. A spread is rounded before it's
   subtracted.
-- A spread with the anchor as its second leg is negated, so that it's always the anchor minus the
-  derived month, even when the anchor is the later month.
-- A deferred month's own trades, and spreads that don't join a month to its anchor, aren't used.
-- A month with no usable trades is refused. So is each month derived from a refused one. The other
-  months are still published.
+- A spread with the anchor or backup as its second leg is negated, so that it's always that month
+  minus the derived month, even when the derived month is the earlier one.
+- A deferred month's own trades, and spreads that don't join a month to its anchor or its backup,
+  aren't used.
 - Rows that are alike count as separate trades. Blank rows and extra columns are ignored.
 - A file is invalid if two of its columns have the same name.
 - A price or a tick size has at most nine decimal places, and is within nine billion of zero. A
-  month's total quantity has to fit in 64 bits.
+  source's total quantity has to fit in 64 bits.
 - The board lists months in the order in which they were published, which can vary between runs
   with several workers. Prices have as many decimal places as the tick size.
 - A published price stands, and can't be corrected. A run that disagrees with it reports it as
   disputed, and derives nothing new from it, since the clerk may have mixed up two days.
-- A later run agrees with a published month only if it finds the same anchor and the same ticks.
-  Reaching the same price from another anchor is a dispute, since the board's note would be wrong.
+- A later run agrees with a published month just when the source that the board names (which month,
+  and traded or previous) is still among its sources, isn't passed over, and gives the same ticks.
+  Its other sources aren't looked at, even better ones. Reaching the same price only from another
+  source is a dispute, since the board's note would be wrong.
 - Runs on one board take turns: a second waits until the first has finished with it.
 - A price is fixed once it's in the ledger, even if the run stops before members see it.
 - A board is invalid if it contradicts its ledger, or if it's missing and the ledger has prices. A
