@@ -2,9 +2,20 @@
 import time { YearMonth }
 import ./prices { Price, TickSize, Ticks }
 
+// Where a month's price comes from. A spread holds the month that it's against.
+pub type Source = own_trades | traded_spread(YearMonth) | previous_spread(YearMonth)
+
+// The month that a price is derived from. The board calls it the anchor, even if it's a backup.
+pub fn Source.anchor(self) -> YearMonth? {
+  match self {
+    :own_trades => none
+    :traded_spread(month) | :previous_spread(month) => month
+  }
+}
+
 // What a worker found for a month. With no anchor, `ticks` is the month's own price. With one, it's
 // the price of the spread, which is the anchor minus the month.
-pub data Quote { month: YearMonth, anchor: YearMonth?, ticks: Ticks }
+pub data Quote { month: YearMonth, source: Source, ticks: Ticks }
 
 // A final price, and the quote that fixed it.
 pub data Entry { quote: Quote, ticks: Ticks, price: Price }
@@ -25,7 +36,7 @@ pub type Board { pub readonly tick: TickSize, pub readonly entries: List<Entry> 
   }
   // A derived price comes after its anchor's, and is that price minus the spread's.
   claim every i, entry in @entries {
-    match entry.quote.anchor {
+    match entry.quote.source.anchor() {
       none => entry.ticks == entry.quote.ticks
       some(anchor) => any j in 0..i {
         @entries[j].quote.month == anchor and entry.ticks == @entries[j].ticks - entry.quote.ticks
@@ -63,7 +74,7 @@ pub fn Board.publish(edit self, quote: Quote) -> Verdict {
   if @find(quote.month) is some(entry) { return :refused(:already_published(entry)) }
 
   var exact = i128(quote.ticks)
-  if quote.anchor is some(month) {
+  if quote.source.anchor() is some(month) {
     anchor = @find(month) else return :refused(:anchor_not_final(month))
     exact = i128(anchor.ticks) - quote.ticks
   }
@@ -81,7 +92,7 @@ pub fn Board.publish(edit self, quote: Quote) -> Verdict {
 spec fn is_reason(board: Board, quote: Quote, refusal: Refusal) -> Bool {
   match refusal {
     :already_published(entry) => board.entries.has(entry) and entry.quote.month == quote.month
-    :anchor_not_final(anchor) => quote.anchor == anchor
+    :anchor_not_final(anchor) => quote.source.anchor() == anchor
       and every entry in board.entries { entry.quote.month != anchor }
     :below_one_tick => ticks_for(board, quote) is some(ticks) and ticks < 1
     :too_large =>
@@ -90,7 +101,7 @@ spec fn is_reason(board: Board, quote: Quote, refusal: Refusal) -> Bool {
 }
 
 spec fn ticks_for(board: Board, quote: Quote) -> Int? {
-  month = quote.anchor else return quote.ticks
+  month = quote.source.anchor() else return quote.ticks
   anchor = try board.entries.first_where(entry => entry.quote.month == month)
   anchor.ticks - quote.ticks
 }

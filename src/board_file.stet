@@ -3,7 +3,7 @@
 import csv
 import io
 import time { YearMonth }
-import ./board { Board, Entry, Quote }
+import ./board { Board, Entry, Quote, Source }
 import ./input { Problem, problem_at }
 import ./prices { TickSize, Ticks }
 
@@ -71,7 +71,16 @@ pub fn save(folder: Path, board: Board) {
 }
 
 pub fn note(quote: Quote) -> Text {
-  if quote.anchor is some(anchor) { "spread {anchor}/{quote.month}" } else { "own trades" }
+  match quote.source {
+    :own_trades => "own trades"
+    :traded_spread(anchor) => "spread {anchor}/{quote.month}"
+    :previous_spread(anchor) => "previous spread {anchor}/{quote.month}"
+  }
+}
+
+fn source_of(row: Row) -> Source {
+  anchor = row.anchor else return :own_trades
+  if row.note.starts_with("previous ") { :previous_spread(anchor) } else { :traded_spread(anchor) }
 }
 
 fn row_for(entry: Entry, tick: TickSize) -> Row {
@@ -80,8 +89,8 @@ fn row_for(entry: Entry, tick: TickSize) -> Row {
     month: quote.month,
     price: prices.format(entry.price, tick),
     ticks: entry.ticks,
-    anchor: quote.anchor,
-    spread_ticks: if quote.anchor is none { none } else { quote.ticks },
+    anchor: quote.source.anchor(),
+    spread_ticks: if quote.source is :own_trades { none } else { quote.ticks },
     note: note(quote),
   }
 }
@@ -104,13 +113,14 @@ fn parse(text: Str, tick: TickSize) -> Board {
       call => (call.result?.month, call.result?.ticks, call.result?.anchor)
     )
       == result.entries.map(
-        entry => (some(entry.quote.month), some(entry.ticks), entry.quote.anchor)
+        entry => (some(entry.quote.month), some(entry.ticks), entry.quote.source.anchor())
       )
   }
 
   var board = Board.new(tick)
   input.each_row<Row>(text, (row, line) => {
-    quote = Quote { month: row.month, anchor: row.anchor, ticks: row.spread_ticks else row.ticks }
+    ticks = row.spread_ticks else row.ticks
+    quote = Quote { month: row.month, source: source_of(row), ticks }
     if not (board.publish(quote) is :published(entry) and row_for(entry, tick) == row) {
       fail problem_at(line, "this row is damaged, or was settled with another tick size")
     }

@@ -3,7 +3,7 @@ import io
 import system { FakeDisk }
 import tasks
 import time { YearMonth }
-import ./samples { june, march, outright, september, spread }
+import ./samples { any_quote, june, march, outright, september, spread }
 
 with Inbox = mailbox.new(), Fs, Disk, FileInfo, FileControl = FakeDisk.new()
 
@@ -57,7 +57,7 @@ fn fits(edit model: Map<YearMonth, Int>, call: Call<Quote, Verdict>) -> Bool {
   }
 
   var ticks = Int(quote.ticks)
-  if quote.anchor is some(anchor) {
+  if quote.source.anchor() is some(anchor) {
     if not model.has(anchor) { return call.result == :refused(:anchor_not_final(anchor)) }
     ticks = model[anchor] - quote.ticks
   }
@@ -75,13 +75,13 @@ table Month | value: YearMonth {
 }
 
 type FewTicks = Int where -2 <= it <= 4
-data Step { month: Month, anchor: Month?, ticks: FewTicks }
+data Step { month: Month, anchor: Month?, is_previous: Bool, ticks: FewTicks }
 
 test "publishes at the same time match some sequential order" (callers: [[Step; 3]; 3]) {
   pace = Timing { gaps: [0s, 1ms, 5ms] }
   calls = concurrency_check.merge(while_serving(() => tasks.map(callers, steps => {
     steps.map(step => {
-      quote = Quote { month: step.month.value, anchor: step.anchor?.value, ticks: step.ticks }
+      quote = any_quote(step.month.value, step.anchor?.value, step.is_previous, step.ticks)
       concurrency_check.call(quote, pace, sent => publish(sent) catch e { panic("{e}") })
     })
   })))

@@ -20,7 +20,7 @@ pub fn line(link: Link, outcome: Outcome, tick: TickSize) -> Text {
 fn describe(entry: Entry, tick: TickSize) -> Text {
   quote = entry.quote
   source = "at {prices.format(entry.price, tick)} from {board_file.note(quote)}"
-  if quote.anchor is none { return source }
+  if quote.source is :own_trades { return source }
 
   spread = prices.from_ticks(quote.ticks, tick) else panic("it's the gap between two prices")
   "{source} at {prices.format(spread, tick)}"

@@ -8,8 +8,20 @@ pub const june = YearMonth { year: 2027, month: 6 }
 pub const september = YearMonth { year: 2027, month: 9 }
 pub const december = YearMonth { year: 2027, month: 12 }
 
-pub fn outright(month: YearMonth, ticks: Ticks) -> Quote { Quote { month, anchor: none, ticks } }
+pub fn outright(month: YearMonth, ticks: Ticks) -> Quote {
+  Quote { month, source: :own_trades, ticks }
+}
 
 pub fn spread(anchor: YearMonth, month: YearMonth, ticks: Ticks) -> Quote {
-  Quote { month, anchor, ticks }
+  Quote { month, source: :traded_spread(anchor), ticks }
+}
+
+pub fn previous_spread(anchor: YearMonth, month: YearMonth, ticks: Ticks) -> Quote {
+  Quote { month, source: :previous_spread(anchor), ticks }
+}
+
+// With no anchor, it's the month's own price, whatever `is_previous` says.
+pub fn any_quote(month: YearMonth, anchor: YearMonth?, is_previous: Bool, ticks: Ticks) -> Quote {
+  against = anchor else return outright(month, ticks)
+  if is_previous { previous_spread(against, month, ticks) } else { spread(against, month, ticks) }
 }

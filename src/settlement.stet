@@ -5,7 +5,7 @@ import tasks
 import time { YearMonth }
 import server/mailbox
 import ./average { Fill }
-import ./board { Board, Entry, Quote }
+import ./board { Board, Entry, Quote, Source }
 import ./board_file
 import ./chain { Chain, Link }
 import ./prices { TickSize }
@@ -158,7 +158,7 @@ fn settle(link: Link, fills: [Fill], earlier: Entry?) -> Outcome {
 
 spec fn is_quote_for(quote: Quote, link: Link, fills: [Fill]) -> Bool {
   quote.month == link.month
-    and quote.anchor == link.anchor
+    and quote.source.anchor() == link.anchor
     and average.is_average(quote.ticks, fills)
 }
 
@@ -193,7 +193,8 @@ fn prepare_quote(link: Link, fills: [Fill]) -> Quote {
     }
   }
 
-  quote = Quote { month: link.month, anchor: link.anchor, ticks: ticks else fail NoAnswer {} }
+  source: Source = if link.anchor is some(anchor) { :traded_spread(anchor) } else { :own_trades }
+  quote = Quote { month: link.month, source, ticks: ticks else fail NoAnswer {} }
   if link.anchor is some(anchor) and not wait_for_outcome(anchor).is_settled() {
     fail Reason.anchor_unsettled(anchor)
   }
