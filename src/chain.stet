@@ -1,16 +1,19 @@
-// The contract's months, and the anchor that each is derived from.
+// The contract's months, and the anchor and backup that each may be derived from.
 import csv
 import time { YearMonth }
 import ./input { Problem, problem_at }
 
-// A month with no anchor is a front month, which settles from its own trades.
-pub data Link { month: YearMonth, anchor: YearMonth? }
+// A month with no anchor is a front month, which settles from its own trades. A backup is a second
+// anchor, for when the first can't serve.
+pub data Link { month: YearMonth, anchor: YearMonth?, backup: YearMonth? = none }
 pub Link is csv.Csv
 
-// The workers start months in this order, and would wait for ever if an anchor came later.
+// The workers start months in this order, and would wait for ever if an anchor or a backup came
+// later.
 pub type Chain { pub readonly links: List<Link> }
   claim has_each_month_once(@links)
   claim has_anchors_first(@links)
+  claim has_sound_backups(@links)
 
 pub spec fn has_each_month_once(links: [Link]) -> Bool {
   every i, link in links {
@@ -20,7 +23,14 @@ pub spec fn has_each_month_once(links: [Link]) -> Bool {
 
 pub spec fn has_anchors_first(links: [Link]) -> Bool {
   every i, link in links {
-    link.anchor is none or any j in 0..i { link.anchor == links[j].month }
+    (link.anchor is none or any j in 0..i { link.anchor == links[j].month })
+      and (link.backup is none or any j in 0..i { link.backup == links[j].month })
+  }
+}
+
+pub spec fn has_sound_backups(links: [Link]) -> Bool {
+  every link in links {
+    link.backup is none or (link.anchor is not none and link.backup != link.anchor)
   }
 }
 
@@ -37,10 +47,14 @@ pub fn read(text: Str) -> Chain {
   claim if succeeds { put_in_order returned result }
 
   var links = List<Link>(), lines = List<Int>()
-  input.each_row<Link>(text, (link, line) => {
-    links.push(link)
-    lines.push(line)
-  })
+  input.each_row<Link>(
+    text,
+    (link, line) => {
+      links.push(link)
+      lines.push(line)
+    },
+    optional: ["backup"],
+  )
 
   put_in_order(links, lines)
 }
@@ -52,11 +66,16 @@ fn put_in_order(links: [Link], lines: [Int]) -> Chain fails Problem {
   // No month is lost, added or given another anchor.
   claim if succeeds { has_same_links(result.links, links) }
 
-  // A chain is refused only if it's empty, repeats a month, or can't be settled in any order.
-  claim if links.is_empty() or not has_each_month_once(links) { fails }
+  // A chain is refused only if it's empty, repeats a month, has a backup that's no second anchor,
+  // or can't be settled in any order.
+  claim if links.is_empty() or not has_each_month_once(links) or not has_sound_backups(links) {
+    fails
+  }
+
   claim every order: List<Link> {
     if not links.is_empty()
         and has_each_month_once(links)
+        and has_sound_backups(links)
         and has_same_links(order, links)
         and has_anchors_first(order) {
       succeeds
@@ -81,6 +100,19 @@ fn put_in_order(links: [Link], lines: [Int]) -> Chain fails Problem {
     if link.anchor is some(anchor) and not months.has(anchor) {
       fail problem_at(lines[i], "the anchor {anchor} isn't in the chain")
     }
+
+    backup = link.backup else continue
+    if link.anchor is none {
+      fail problem_at(lines[i], "a front month can't have a backup")
+    }
+
+    if link.anchor == backup {
+      fail problem_at(lines[i], "the backup {backup} is also the anchor")
+    }
+
+    if not months.has(backup) {
+      fail problem_at(lines[i], "the backup {backup} isn't in the chain")
+    }
   }
 
   ordered = anchors_first(links)
@@ -94,31 +126,34 @@ fn put_in_order(links: [Link], lines: [Int]) -> Chain fails Problem {
 
   reached = Set.of(ordered.map(link => link.month))
   if links.find_where(link => not reached.has(link.month)) is some(i) {
-    fail problem_at(lines[i], "the anchors of {links[i].month} go round in a circle")
+    has_backups = links.any(link => link.backup is not none and not reached.has(link.month))
+    culprits = if has_backups { "anchors and backups" } else { "anchors" }
+    fail problem_at(lines[i], "the {culprits} of {links[i].month} go round in a circle")
   }
 
   Chain { links: ordered }
 }
 
-// Lists the front months, then those derived from them, and so on. It leaves out any month whose
-// anchors never lead to a front month.
+// Lists the front months, then each other month once its anchor and backup are listed. It leaves
+// out any month whose anchors and backups lead to a circle.
 fn anchors_first(links: [Link]) -> List<Link> {
-  proved require has_each_month_once(links)
+  proved require has_each_month_once(links) and has_sound_backups(links)
   claim has_each_month_once(result) and has_anchors_first(result)
   claim every link in links { result.has(link) == is_ready(link, result) }
   claim every link in result { links.has(link) }
 
-  by_anchor = links.group_by(link => link.anchor)
-  var ordered = links.filter(link => link.anchor is none), next = 0
+  dependents = dependents_of(links)
+  var ordered = links.filter(link => link.anchor is none), done = Set<YearMonth>(), next = 0
   while next < ordered.size {
     invariant every link in ordered { links.has(link) }
     invariant every link in links { ordered.has(link) == is_ready(link, ordered[..next]) }
 
-    if by_anchor.get(ordered[next].month) is some(derived) {
-      prove derived == links.filter(link => link.anchor == ordered[next].month)
-      proof filter_keeps_each_month_once(links, ordered[next].month)
-
-      ordered.extend(derived)
+    month = ordered[next].month
+    done.add(month)
+    if dependents.get(month) is some(waiting) {
+      ordered.extend(
+        waiting.filter(link => is_done(link.anchor, done) and is_done(link.backup, done))
+      )
     }
 
     next += 1
@@ -127,9 +162,23 @@ fn anchors_first(links: [Link]) -> List<Link> {
   ordered
 }
 
+fn is_done(month: YearMonth?, done: Set<YearMonth>) -> Bool { done.has(month else return true) }
+
+// Returns the links that have each month as their anchor or backup, in the file's order.
+fn dependents_of(links: [Link]) -> Map<YearMonth, List<Link>> {
+  var dependents = Map<YearMonth, List<Link>>()
+  for link in links {
+    if link.anchor is some(anchor) { dependents.get_or_insert(anchor, []).push(link) }
+    if link.backup is some(backup) { dependents.get_or_insert(backup, []).push(link) }
+  }
+
+  dependents
+}
+
 // Whether `link` could be settled once all of `settled` are.
 spec fn is_ready(link: Link, settled: [Link]) -> Bool {
-  link.anchor is none or any other in settled { link.anchor == other.month }
+  (link.anchor is none or any other in settled { link.anchor == other.month })
+    and (link.backup is none or any other in settled { link.backup == other.month })
 }
 
 // If there's any order with anchors first, then `ordered` has its first `count` links.
@@ -141,9 +190,4 @@ proof fn reaches_all(order: [Link], links: [Link], ordered: [Link], count: Int) 
   }
 
   if count > 0 { reaches_all(order, links, ordered, count - 1) }
-}
-
-proof fn filter_keeps_each_month_once(links: [Link], anchor: YearMonth) {
-  require has_each_month_once(links)
-  claim has_each_month_once(links.filter(link => link.anchor == anchor))
 }

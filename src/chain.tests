@@ -1,7 +1,9 @@
 import ./samples { december, june, march, september }
 
-fn problem_in(rows: Str) -> Text {
-  _ = read("month,anchor\n{rows}") catch e { return e.message }
+const with_backups = "month,anchor,backup"
+
+fn problem_in(rows: Str, header: Str = "month,anchor") -> Text {
+  _ = read("{header}\n{rows}") catch e { return e.message }
   "accepted"
 }
 
@@ -37,6 +39,33 @@ test "a mistake is reported at its own line, counting blank ones" {
     == "line 6: the anchors of 2027-09 go round in a circle"
 }
 
+test "a month comes after its backup too, and months that are ready together keep their order" {
+  rows = "2027-12,2027-03,2027-06\n2027-09,2027-06, \n2027-06,2027-03,\n2027-03,,\n"
+  expect read("{with_backups}\n{rows}").links == [
+    Link { month: march, anchor: none },
+    Link { month: june, anchor: march },
+    Link { month: december, anchor: march, backup: june },
+    Link { month: september, anchor: june },
+  ]
+}
+
+test "a backup that can't be a second anchor is refused" {
+  (rows, problem) = each(
+    ("2027-06,,2027-03", "a front month can't have a backup"),
+    ("2027-06,2027-03,2027-03", "the backup 2027-03 is also the anchor"),
+    ("2027-06,2027-03,2027-09", "the backup 2027-09 isn't in the chain"),
+    ("2027-06,2027-03,soon", "backup must be a year and month, such as 2026-01"),
+    ("2027-06,2027-03,2027-06", "the anchors and backups of 2027-06 go round in a circle"),
+    (
+      "2027-06,2027-03,2027-09\n2027-09,2027-06,",
+      "the anchors and backups of 2027-06 go round in a circle",
+    ),
+    ("2027-06,2027-06,", "the anchors of 2027-06 go round in a circle"),
+  )
+
+  expect problem_in("2027-03,,\n,,\n{rows}\n", with_backups) == "line 4: {problem}"
+}
+
 test "a malformed file is refused" {
   expect read("") fails Problem { message: "the header has no month column" }
   expect read("month\n2027-03\n") fails Problem { message: "the header has no anchor column" }
@@ -70,5 +99,38 @@ test "a chain is accepted just when every month leads to a front month" (
   expect links.map(link => link.month.month).sorted() == [1, 2, 3, 4, 5]
   for i, link in links {
     expect link.anchor is none or links[..i].any(earlier => link.anchor == earlier.month)
+  }
+}
+
+// Whether every path of anchors and backups from `month` ends within `steps`.
+fn paths_end(month: Int?, needs: [(Int?, Int?)], steps: Int) -> Bool {
+  (anchor, backup) = needs[(month else return true) - 1]
+  steps > 0 and paths_end(anchor, needs, steps - 1) and paths_end(backup, needs, steps - 1)
+}
+
+test "every chain of three months is accepted just when its backups are sound and it has no circle" {
+  choices: List<Int?> = [none, 1, 2, 3]
+  pairs = choices.flat_map(anchor => choices.map(backup => (anchor, backup)))
+  for n in 0..16 * 16 * 16 {
+    needs = [pairs[n % 16], pairs[n / 16 % 16], pairs[n / 256]]
+    var text = "{with_backups}\n", is_sound = true
+    for i, (anchor, backup) in needs {
+      cells = [some(i + 1), anchor, backup].map(cell => cell.map(month => "2027-0{month}") else "")
+      text.add(cells.join(",") + "\n")
+      if backup is not none and (anchor is none or backup == anchor) { is_sound = false }
+      if not paths_end(i + 1, needs, 3) { is_sound = false }
+    }
+
+    chain = read(text) catch problem {
+      expect not is_sound and problem.message.starts_with("line ")
+      continue
+    }
+
+    order = chain.links.map(link => some(Int(link.month.month)))
+    expect is_sound and order.size == 3
+    for i, (anchor, backup) in needs {
+      position = order.find(i + 1) else panic("no month is lost")
+      expect [anchor, backup].all(need => need is none or order[..position].has(need))
+    }
   }
 }

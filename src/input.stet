@@ -8,17 +8,27 @@ pub fn problem_at(line: Int, message: Str) -> Problem {
   Problem { message: "line {line}: {message}" }
 }
 
-// Passes each row after the header to `handle`, with the number of its line.
-pub fn each_row<T: csv.Csv + Owned>(text: Str, handle: fn(T, Int) fails Problem) fails Problem {
+// Passes each row after the header to `handle`, with the number of its line. The header may leave
+// out the columns in `optional`.
+pub fn each_row<T: csv.Csv + Owned>(
+  text: Str,
+  handle: fn(T, Int) fails Problem,
+  optional: [Str] = [],
+) fails Problem {
   {
     tidied = empty_blank_rows(text)
     var rows = csv.named_reader(if tidied is some(tidy) { tidy[..] } else { text }, ',')
     for name in csv.column_names<T>() {
-      if not rows.names.has(name) { fail Problem { message: "the header has no {name} column" } }
+      if not rows.names.has(name) and not optional.has(name) {
+        fail Problem { message: "the header has no {name} column" }
+      }
     }
 
     while rows.next() {
-      handle(rows.decode<T>(csv.RecordOptions { trim_cells: true }), rows.line)
+      handle(
+        rows.decode<T>(csv.RecordOptions { allow_missing: optional, trim_cells: true }),
+        rows.line,
+      )
     }
   } catch e {
     fail match e {

@@ -21,7 +21,7 @@ claim never uses files except [files.read, io.make_folders, io.lock, board_file.
 
 // Settles each month of a futures contract, and publishes the prices on a board.
 data Options {
-  chain: cli.File,           // CSV with the columns month and anchor
+  chain: cli.File,           // CSV with the columns month and anchor, and optionally backup
   trades: cli.File,          // CSV with the columns month, against, price and quantity
   tick: TickSize,            // the contract's smallest step in price, such as 0.25
   board: cli.File,           // the folder for this contract and day, where members read prices.csv

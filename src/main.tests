@@ -115,6 +115,18 @@ test "bad input exits with 2 and publishes nothing" with scenarios {
   })
 }
 
+test "a circle through a backup is refused" with scenarios {
+  with_tool(() => {
+    write_file(
+      "chain.csv",
+      "month,anchor,backup\n2027-03,,\n2027-06,2027-03,2027-09\n2027-09,2027-06,\n",
+    )
+    expect run_command(command)
+      == stopped(2, "chain.csv: line 3: the anchors and backups of 2027-06 go round in a circle")
+    expect board_text() is none
+  })
+}
+
 test "a spread whose second month was left out is refused" with scenarios {
   rows = """
     2027-03,,4512.25,30

@@ -23,7 +23,9 @@ pub type Trades {
   claim every link in @links {
     @anchors.get(link.month) is some(anchor) and anchor == link.anchor
   }
-  claim every month, anchor in @anchors { @links.has(Link { month, anchor }) }
+  claim every month, anchor in @anchors {
+    any link in @links { link.month == month and link.anchor == anchor }
+  }
   claim chains.has_each_month_once(@links) and chains.has_anchors_first(@links)
   // Each month has all the trades that settle it, with the right sign, and no others.
   claim every link in @links {
