@@ -10,7 +10,7 @@ import ./board_file
 import ./chain { Chain, Link }
 import ./prices { TickSize }
 import ./publisher { Inbox }
-import ./trades { Trades }
+import ./trades { Market, Trades }
 
 pub type WorkerCount = Int where it >= 1
 
@@ -109,7 +109,7 @@ fn work(trades: Trades, earlier: Board) {
   // Each month is settled from its own fills, and is given its own outcome.
   claim before settle(link, fills, entry) {
     last Agenda.start_next returned some(link)
-      and fills == trades.fills_for(link.month)
+      and fills == trades.fills_for(Market { month: link.month, anchor: link.anchor })
       and entry == earlier.find(link.month)
   }
 
@@ -118,7 +118,11 @@ fn work(trades: Trades, earlier: Board) {
   }
 
   while Agenda.start_next() is some(link) {
-    outcome = settle(link, trades.fills_for(link.month), earlier.find(link.month))
+    outcome = settle(
+      link,
+      trades.fills_for(Market { month: link.month, anchor: link.anchor }),
+      earlier.find(link.month),
+    )
     Agenda.finish(link.month, outcome)
   }
 }

@@ -12,59 +12,68 @@ Trade is csv.Csv
 
 pub type LotCount = Int where it >= 0
 
+// The trades that make one price for `month`: its own, or its spreads against `anchor`, which may
+// be its backup.
+pub data Market { month: YearMonth, anchor: YearMonth? }
+
 pub type Trades {
   tick: TickSize,
   lots: i128,  // It's wide, since a total beyond 64 bits is only a mistake if it's checked.
-  anchors: Map<YearMonth, YearMonth?>,
-  by_month: Map<YearMonth, List<Fill>>,
+  months: Set<YearMonth>,
+  by_market: Map<Market, List<Fill>>,
   links: ProofOnly<List<Link>>,
   rows: ProofOnly<List<Trade>>,  // every trade that has been added
 }
-  claim every link in @links {
-    @anchors.get(link.month) is some(anchor) and anchor == link.anchor
+  claim every month: YearMonth {
+    @months.has(month) == any link in @links { link.month == month }
   }
-  claim every month, anchor in @anchors {
-    any link in @links { link.month == month and link.anchor == anchor }
-  }
+  claim every market: Market { @by_market.has(market) == is_used(market, @links) }
   claim chains.has_each_month_once(@links) and chains.has_anchors_first(@links)
-  // Each month has all the trades that settle it, with the right sign, and no others.
-  claim every link in @links {
-    @by_month.get(link.month) is some(fills) and are_fills_of(link, fills, @rows, @tick)
-  }
+  // Each market has all the trades that settle it, with the right sign, and no others.
+  claim every market, fills in @by_market { are_fills_of(market, fills, @rows, @tick) }
   claim @lots == lots_in(@rows)
   // Only a spread can be at zero or below, even among the trades that no month settles from.
   claim every trade in @rows { trade.against is not none or trade.price > 0 }
   // A front month's average is never pulled down by a price at which no month could settle.
-  claim every link in @links {
-    if link.anchor is none {
-      @by_month.get(link.month) is some(fills) and every fill in fills { fill.ticks >= 1 }
+  claim every market, fills in @by_market {
+    if market.anchor is none {
+      every fill in fills { fill.ticks >= 1 }
     }
   }
 
-// A front month settles from its own trades, and a deferred one from spreads against its anchor.
-spec fn settles(trade: Trade, link: Link) -> Bool {
-  match link.anchor {
-    none => trade.month == link.month and trade.against is none
-    some(anchor) => (trade.month == anchor and trade.against == link.month)
-      or (trade.month == link.month and trade.against == anchor)
+// A front month settles from its own trades, and a deferred one from spreads against its anchor or
+// its backup.
+spec fn is_used(market: Market, links: [Link]) -> Bool {
+  any link in links {
+    link.month == market.month
+      and (market.anchor == link.anchor
+        or (link.backup is not none and market.anchor == link.backup))
+  }
+}
+
+spec fn settles(trade: Trade, market: Market) -> Bool {
+  match market.anchor {
+    none => trade.month == market.month and trade.against is none
+    some(anchor) => (trade.month == anchor and trade.against == market.month)
+      or (trade.month == market.month and trade.against == anchor)
   }
 }
 
 // A spread counts as the anchor minus the month, so it's negated if the anchor is its second leg.
-spec fn price_for(trade: Trade, link: Link) -> Int {
-  if link.anchor is some(anchor) and trade.against == anchor {
+spec fn price_for(trade: Trade, market: Market) -> Int {
+  if market.anchor is some(anchor) and trade.against == anchor {
     -trade.price.units
   } else {
     trade.price.units
   }
 }
 
-// Whether `fills` is exactly the price and quantity of each row that settles this month.
-spec fn are_fills_of(link: Link, fills: [Fill], rows: [Trade], tick: TickSize) -> Bool {
+// Whether `fills` is exactly the price and quantity of each row that settles this market.
+spec fn are_fills_of(market: Market, fills: [Fill], rows: [Trade], tick: TickSize) -> Bool {
   fills.map(fill => (fill.ticks * tick.units, fill.quantity))
     == rows
-      .filter(trade => settles(trade, link))
-      .map(trade => (price_for(trade, link), trade.quantity))
+      .filter(trade => settles(trade, market))
+      .map(trade => (price_for(trade, market), trade.quantity))
 }
 
 spec fn lots_in(rows: [Trade]) -> Int { rows.sum(trade => trade.quantity) }
@@ -73,24 +82,28 @@ pub spec fn Trades.has_total(self, lots: Int) -> Bool { lots_in(@rows) == lots }
 fn Trades.new(chain: Chain, tick: TickSize) -> Trades {
   claim result.links == chain.links and result.tick == tick and result.rows.is_empty()
 
+  var by_market = Map<Market, List<Fill>>()
+  for Link { month, anchor, backup } in chain.links {
+    by_market[Market { month, anchor }] = []
+    if backup is not none { by_market[Market { month, anchor: backup }] = [] }
+  }
+
   Trades {
     tick,
     lots: 0,
-    anchors: Map.of(chain.links, link => (link.month, link.anchor)),
-    by_month: Map.of(chain.links, link => (link.month, List<Fill>())),
+    months: Set.of(chain.links.map(link => link.month)),
+    by_market,
     links: proof_only(chain.links),
     rows: proof_only([]),
   }
 }
 
-// Returns a front month's own trades, or a deferred month's spreads against its anchor, each priced
-// as the anchor minus the month. The month has to be in the chain.
-pub fn Trades.fills_for(self, month: YearMonth) -> [Fill] {
-  claim every link in @links {
-    if link.month == month { are_fills_of(link, result, @rows, @tick) }
-  }
+// Returns a front month's own trades, or a deferred month's spreads against its anchor or backup,
+// each priced as that month minus the deferred one. The market has to be one of the chain's.
+pub fn Trades.fills_for(self, market: Market) -> [Fill] {
+  claim if is_used(market, @links) { are_fills_of(market, result, @rows, @tick) }
 
-  @by_month[month]
+  @by_market[market]
 }
 
 // Every row is checked, even one that no month settles from. A month that isn't in the chain is
@@ -101,9 +114,9 @@ fn Trades.add(edit self, trade: Trade, line: Int) fails Problem {
   claim @links == old @links and @tick == old @tick
 
   Trade { month, against, price, quantity } = trade
-  if not @anchors.has(month) { fail problem_at(line, "{month} isn't in the chain") }
+  if not @months.has(month) { fail problem_at(line, "{month} isn't in the chain") }
   if against is some(leg) {
-    if not @anchors.has(leg) { fail problem_at(line, "{leg} isn't in the chain") }
+    if not @months.has(leg) { fail problem_at(line, "{leg} isn't in the chain") }
     if leg == month { fail problem_at(line, "a spread needs two different months") }
   }
 
@@ -115,11 +128,11 @@ fn Trades.add(edit self, trade: Trade, line: Int) fails Problem {
     fail problem_at(line, "a trade with no against needs a price above zero")
   }
 
-  match against {
-    none if @anchors[month] is none => @by_month[month].push(Fill { ticks, quantity })
-    some(leg) if @anchors[leg] == month => @by_month[leg].push(Fill { ticks, quantity })
-    some(leg) if @anchors[month] == leg => @by_month[month].push(Fill { ticks: -ticks, quantity })
-    else => {}
+  if against is some(leg)
+      and edit @by_market.get(Market { month: leg, anchor: month }) is some(fills) {
+    fills.push(Fill { ticks, quantity })
+  } else if edit @by_market.get(Market { month, anchor: against }) is some(fills) {
+    fills.push(Fill { ticks: if against is none { ticks } else { -ticks }, quantity })
   }
 
   @lots += quantity
@@ -170,22 +183,19 @@ pub proof fn lost_trades_lower_the_total(kept: [Trade], lost: [Trade]) {
   claim lots_in(kept) < lots_in(kept + lost)
 }
 
-// No trade is counted toward two months.
-pub proof fn a_trade_settles_at_most_one_month(trade: Trade, chain: Chain) {
-  claim every a in chain.links {
-    every b in chain.links {
-      if settles(trade, a) and settles(trade, b) { a == b }
-    }
-  }
+// No trade is counted toward two months, or toward both an anchor's spread and a backup's.
+pub proof fn a_trade_settles_at_most_one_market(trade: Trade, chain: Chain, a: Market, b: Market) {
+  require is_used(a, chain.links) and is_used(b, chain.links)
+  claim if settles(trade, a) and settles(trade, b) { a == b }
 }
 
 // If a month is settled from one spread, then whoever traded it sees their own price on the board,
 // as their first leg's price minus their second's.
-pub proof fn a_spread_is_settled_as_traded(trade: Trade, link: Link, anchor_price: Int) {
-  require link.anchor is not none and link.anchor != link.month and settles(trade, link)
+pub proof fn a_spread_is_settled_as_traded(trade: Trade, market: Market, anchor_price: Int) {
+  require market.anchor is not none and market.anchor != market.month and settles(trade, market)
 
-  spec price = anchor_price - price_for(trade, link)
-  spec first_leg = if trade.month == link.month { price } else { anchor_price }
-  spec second_leg = if trade.against == link.month { price } else { anchor_price }
+  spec price = anchor_price - price_for(trade, market)
+  spec first_leg = if trade.month == market.month { price } else { anchor_price }
+  spec second_leg = if trade.against == market.month { price } else { anchor_price }
   claim first_leg - second_leg == trade.price.units
 }

@@ -11,22 +11,36 @@ fn problem_in(row: Str, lots: LotCount? = none) -> Text {
   "accepted"
 }
 
+const in_march = Market { month: march, anchor: none }
+const june_on_march = Market { month: june, anchor: march }
+const september_on_june = Market { month: september, anchor: june }
+
 test "a front month gets its own trades" {
   trades = read_rows("2027-03,,100.25,7\n2027-03,,100,1\n")
-  expect trades.fills_for(march)
+  expect trades.fills_for(in_march)
     == [Fill { ticks: 401, quantity: 7 }, Fill { ticks: 400, quantity: 1 }]
 }
 
 test "a spread is the anchor minus the month, whichever leg is named first" {
   trades = read_rows("2027-03,2027-06,-1.25,2\n2027-06,2027-03,1.50,3\n")
-  expect trades.fills_for(june)
+  expect trades.fills_for(june_on_march)
     == [Fill { ticks: -5, quantity: 2 }, Fill { ticks: -6, quantity: 3 }]
-  expect trades.fills_for(march).is_empty()
+  expect trades.fills_for(in_march).is_empty()
 }
 
 test "a deferred month's own trades, and its spreads against other months, aren't used" {
   trades = read_rows("2027-06,,101,1\n2027-03,2027-09,-2,1\n2027-09,2027-03,2,1\n")
-  expect trades.fills_for(each(march, june, september)).is_empty()
+  expect trades.fills_for(each(in_march, june_on_march, september_on_june)).is_empty()
+}
+
+test "spreads against a backup are negated in the same way, and kept apart from the anchor's" {
+  chain = chains.read("month,anchor,backup\n2027-03,,\n2027-06,2027-03,\n2027-09,2027-06,2027-03\n")
+  rows = "2027-03,2027-09,-7,1\n2027-06,2027-09,-0.25,2\n2027-09,2027-03,7.25,3\n2027-09,,1,4\n"
+  trades = read("month,against,price,quantity\n{rows}", chain, 0.25)
+  expect trades.fills_for(Market { month: september, anchor: march })
+    == [Fill { ticks: -28, quantity: 1 }, Fill { ticks: -29, quantity: 3 }]
+  expect trades.fills_for(september_on_june) == [Fill { ticks: -1, quantity: 2 }]
+  expect trades.fills_for(each(in_march, june_on_march)).is_empty()
 }
 
 test "a trade that can't be right is refused, even if it wouldn't be used" {
@@ -112,5 +126,5 @@ test "with the whole file's total, a copy that's cut anywhere in its trades is r
     expect read(text[..size], chain, 0.25, lots) fails Problem { .. }
   }
 
-  expect read(text, chain, 0.25, lots).by_month == read(text, chain, 0.25).by_month
+  expect read(text, chain, 0.25, lots).by_market == read(text, chain, 0.25).by_market
 }
