@@ -102,6 +102,98 @@ test "a month whose row was cut off the board isn't published at another price" 
   })
 }
 
+const chain_with_backups = """
+  month,anchor,backup
+  2027-03,,
+  2027-06,2027-03,
+  2027-09,2027-06,2027-03
+  2027-12,2027-09,2027-06
+
+  """
+
+const march_trades = trades_header + "2027-03,,4512.25,30\n2027-03,,4513.25,10\n"
+
+fn unsettled(stdout: Str) -> CommandResult {
+  CommandResult { exit_code: 1, stdout, stderr: some_unsettled }
+}
+
+test "a month falls back on its backup, and keeps that price when a late spread comes"
+    with scenarios {
+  rows = "2027-06,2027-09,-0.25,2\n2027-03,2027-09,-7.00,1\n2027-09,2027-03,7.25,1\n"
+    + "2027-09,2027-12,-1.50,4\n"
+  first_report = """
+    2027-03 published at 4512.50 from own trades
+    2027-06 REFUSED: no spread traded against 2027-03
+    2027-09 published at 4519.75 from spread 2027-03/2027-09 at -7.25
+    2027-12 published at 4521.25 from spread 2027-09/2027-12 at -1.50
+
+    """
+  second_report = """
+    2027-03 already published at 4512.50 from own trades
+    2027-06 published at 4519.25 from spread 2027-03/2027-06 at -6.75
+    2027-09 already published at 4519.75 from spread 2027-03/2027-09 at -7.25
+    2027-12 already published at 4521.25 from spread 2027-09/2027-12 at -1.50
+
+    """
+
+  with_tool(() => {
+    write_file("chain.csv", chain_with_backups)
+    write_file("trades.csv", march_trades + rows)
+    expect run_command(command) == unsettled(first_report)
+    expect board_rows()[1] == "2027-09,4519.75,18079,2027-03,-29,spread 2027-03/2027-09"
+
+    write_file("trades.csv", march_trades + rows + "2027-03,2027-06,-6.75,5\n")
+    expect run_command(command) == CommandResult { stdout: second_report }
+  })
+}
+
+test "a source that fails refuses the month, though its backup would serve" with scenarios {
+  (rows, reason) = each(
+    ("2027-06,2027-09,4512.50,1", "its price would be below one tick"),
+    ("2027-06,2027-09,-9000000000,1", "its price would be too large to write"),
+    (
+      "2027-06,2027-09,1,1\n2027-06,2027-09,1,9223372036854775807",
+      "its total quantity is too large to count",
+    ),
+  )
+
+  with_tool(() => {
+    write_file("chain.csv", chain_with_backups)
+    write_file("trades.csv", march_trades + "2027-03,2027-06,0,1\n2027-03,2027-09,0,1\n" + rows)
+    expect run_command(command).stdout.lines()[2] == "2027-09 REFUSED: {reason}"
+    expect board_rows().size == 2
+  })
+}
+
+test "too large a quantity against a refused anchor is passed over only if there's another source"
+    with scenarios {
+  rows = "2027-06,2027-09,1,1\n2027-06,2027-09,1,9223372036854775807\n2027-03,2027-09,0,1\n"
+  (chain, words) = each(
+    (chain_text, "REFUSED: its total quantity is too large to count"),
+    (chain_with_backups, "published at 4512.50 from spread 2027-03/2027-09 at 0.00"),
+  )
+
+  with_tool(() => {
+    write_file("chain.csv", chain)
+    write_file("trades.csv", march_trades + rows)
+    expect run_command(command).stdout.lines()[2] == "2027-09 {words}"
+  })
+}
+
+test "a published month is still agreed with if its anchor and backup change places"
+    with scenarios {
+  with_tool(() => {
+    _ = run_command(command)
+    write_file(
+      "chain.csv",
+      "month,anchor,backup\n2027-03,,\n2027-06,2027-03,\n2027-09,2027-03,2027-06\n",
+    )
+    write_file("trades.csv", trades_text + "2027-03,2027-09,{each("-1", "9000")},1\n")
+    expect run_command(command)
+      == CommandResult { stdout: full_report.replace("published", "already published") }
+  })
+}
+
 test "bad input exits with 2 and publishes nothing" with scenarios {
   with_tool(() => {
     expect run_command(command.replace("chain.csv", "x")) == stopped(2, "x: no such file or folder")
@@ -166,7 +258,7 @@ test "a month may trade at one tick, and a spread at zero" with scenarios {
 
   with_tool(() => {
     write_file("trades.csv", trades_header + rows)
-    expect run_command(command) == CommandResult { exit_code: 1, stdout, stderr: some_unsettled }
+    expect run_command(command) == unsettled(stdout)
   })
 }
 

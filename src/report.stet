@@ -3,7 +3,7 @@ import ./board { Entry }
 import ./board_file
 import ./chain { Link }
 import ./prices { TickSize }
-import ./settlement { Outcome, Reason }
+import ./settlement { Gap, Outcome, Reason }
 
 pub fn line(link: Link, outcome: Outcome, tick: TickSize) -> Text {
   words = match outcome {
@@ -28,11 +28,19 @@ fn describe(entry: Entry, tick: TickSize) -> Text {
 
 fn explain(reason: Reason, link: Link) -> Text {
   match reason {
-    :no_trades if link.anchor is some(anchor) => "no spread traded against {anchor}"
-    :no_trades => "it has no trades"
+    :passed_over(gaps) => Set.of(gaps).map(gap => explain_gap(gap, link)).join("; ")
     :too_much_volume => "its total quantity is too large to count"
-    :anchor_unsettled(anchor) => "its anchor {anchor} is refused or disputed"
     :below_one_tick => "its price would be below one tick"
     :too_large => "its price would be too large to write"
+  }
+}
+
+fn explain_gap(gap: Gap, link: Link) -> Text {
+  match gap {
+    :no_price(:own_trades) => "it has no trades"
+    :no_price(:traded_spread(month)) => "no spread traded against {month}"
+    :no_price(:previous_spread(month)) => "no previous spread against {month}"
+    :unsettled(month) if link.backup == month => "its backup {month} is refused or disputed"
+    :unsettled(month) => "its anchor {month} is refused or disputed"
   }
 }

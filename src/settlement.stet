@@ -4,20 +4,22 @@ import io
 import tasks
 import time { YearMonth }
 import server/mailbox
-import ./average { Fill }
 import ./board { Board, Entry, Quote, Source }
 import ./board_file
 import ./chain { Chain, Link }
 import ./prices { TickSize }
 import ./publisher { Inbox }
-import ./trades { Market, Trades }
+import ./sources { Offer }
+import ./trades { Trades }
 
 pub type WorkerCount = Int where it >= 1
 
+// Why a source was passed over: it has no price, or the month that it's against isn't settled.
+pub type Gap = no_price(Source) | unsettled(YearMonth)
+
 pub type Reason =
-  | no_trades
+  | passed_over(List<Gap>)  // It has a gap for each of the month's sources, in order.
   | too_much_volume
-  | anchor_unsettled(YearMonth)
   | below_one_tick
   | too_large
 
@@ -34,8 +36,8 @@ const month_finished = tasks.Notify.new()
 
 shared port Agenda = Progress { start_next, finish, outcome_of }
 
-// Months are started in the chain's order. So a worker only ever waits for an anchor that another
-// has started, and even one worker can't get stuck.
+// Months are started in the chain's order. So a worker only ever waits for an anchor or a backup
+// that another has started, and even one worker can't get stuck.
 type Progress { chain: Chain, started: Size = 0, outcomes: Map<YearMonth, Outcome> = Map() }
   claim every method { @chain == old @chain and @started >= old @started }
 
@@ -43,11 +45,13 @@ fn Progress.start_next(edit self) -> Link? {
   claim result == @chain.links.get(old @started)
   claim @started == if result is none { old @started } else { old @started + 1 }
 
-  // No month is started twice, or before its anchor.
+  // No month is started twice, or before its anchor or its backup.
   claim if result is some(link) {
     (every other in @chain.links[..old @started] { other.month != link.month })
       and (link.anchor is none
         or any other in @chain.links[..old @started] { link.anchor == other.month })
+      and (link.backup is none
+        or any other in @chain.links[..old @started] { link.backup == other.month })
   }
 
   link = try @chain.links.get(@started)
@@ -106,47 +110,52 @@ fn run_workers(
 }
 
 fn work(trades: Trades, earlier: Board) {
-  // Each month is settled from its own fills, and is given its own outcome.
-  claim before settle(link, fills, entry) {
+  // Each month is settled from its own sources, and is given its own outcome.
+  claim before settle(month, offers, entry) {
     last Agenda.start_next returned some(link)
-      and fills == trades.fills_for(Market { month: link.month, anchor: link.anchor })
-      and entry == earlier.find(link.month)
+      and link.month == month
+      and offers == sources.offers_for(link, trades)
+      and entry == earlier.find(month)
   }
 
-  claim before Agenda.finish(month, outcome) {
-    last settle(link, _, _) returned outcome and link.month == month
-  }
+  claim before Agenda.finish(month, outcome) { last settle(month, _, _) returned outcome }
 
   while Agenda.start_next() is some(link) {
-    outcome = settle(
-      link,
-      trades.fills_for(Market { month: link.month, anchor: link.anchor }),
-      earlier.find(link.month),
-    )
+    // The trades are averaged on another core, which needn't wait for any anchor.
+    offers = cores.compute(() => sources.offers_for(link, trades)) else fail NoAnswer {}
+    outcome = settle(link.month, offers, earlier.find(link.month))
     Agenda.finish(link.month, outcome)
   }
 }
 
-fn settle(link: Link, fills: [Fill], earlier: Entry?) -> Outcome {
-  // The board is only asked for the month's average, and only once its anchor is settled.
+fn settle(month: YearMonth, offers: [Offer], earlier: Entry?) -> Outcome {
+  // The board is asked at most once: for the first source that can serve, or the one that it names.
   claim before publisher.publish(quote) {
-    is_quote_for(quote, link, fills) and (link.anchor is none or saw_anchor(link, is_settled: true))
-  }
-
-  // An earlier price is kept only if this run finds the same anchor and the same ticks.
-  claim if succeeds {
-    match result {
-      :published(entry) => publisher.publish returned :published(entry)
-      :kept(entry) => is_quote_for(entry.quote, link, fills)
-        and publisher.publish returned :refused(:already_published(entry))
-      :disputed(entry) => not is_quote_for(entry.quote, link, fills)
-        or average.volume_of(fills) > Int.max_value()
-        or saw_anchor(link, is_settled: false)
-      :refused(reason) => is_reason(reason, link, fills)
+    publisher.publish never called and match earlier {
+      none => is_first_choice(quote, month, offers)
+      some(entry) =>
+        quote.month == month and quote.source == entry.quote.source and is_borne_out(quote, offers)
     }
   }
 
-  quote = prepare_quote(link, fills) catch Reason(reason) {
+  // An earlier price is kept only if this run finds the same source and the same ticks.
+  claim if succeeds {
+    match result {
+      :published(entry) => publisher.publish returned :published(entry)
+      :kept(entry) => entry.quote.month == month
+        and is_borne_out(entry.quote, offers)
+        and publisher.publish returned :refused(:already_published(entry))
+      :disputed(entry) => earlier != entry or every offer in offers {
+        offer != Offer { source: entry.quote.source, finding: :ticks(entry.quote.ticks) }
+          or is_passed_over(offer)
+      }
+      :refused(reason) => earlier is not none or is_reason(reason, offers)
+    }
+  }
+
+  // A published month is judged by the source that the board names, even if a better one has come.
+  eligible = offers.filter(offer => earlier is none or earlier?.quote.source == offer.source)
+  quote = choose_quote(month, eligible) catch Reason(reason) {
     return if earlier is some(entry) { :disputed(entry) } else { :refused(reason) }
   }
 
@@ -160,50 +169,81 @@ fn settle(link: Link, fills: [Fill], earlier: Entry?) -> Outcome {
   }
 }
 
-spec fn is_quote_for(quote: Quote, link: Link, fills: [Fill]) -> Bool {
-  quote.month == link.month
-    and quote.source.anchor() == link.anchor
-    and average.is_average(quote.ticks, fills)
+// Takes the first offer that isn't passed over. It waits for each month that it needs to know
+// about, so the choice doesn't depend on which worker is quickest.
+fn choose_quote(month: YearMonth, offers: [Offer]) -> Quote {
+  var gaps = List<Gap>()
+  for Offer { source, finding } in offers {
+    if finding is :nothing {
+      gaps.push(:no_price(source))
+      continue
+    }
+
+    // With nothing to fall back on, the month's own fault is reported ahead of its anchor's.
+    if finding is :too_much_volume and offers.size == 1 { fail Reason.too_much_volume }
+
+    if source.anchor() is some(anchor) and not wait_for_outcome(anchor).is_settled() {
+      gaps.push(:unsettled(anchor))
+      continue
+    }
+
+    :ticks(ticks) = finding else fail Reason.too_much_volume
+    return Quote { month, source, ticks }
+  }
+
+  fail Reason.passed_over(gaps)
 }
 
-// Whether this worker has seen the anchor's outcome, and found it to be settled or not.
-spec fn saw_anchor(link: Link, is_settled: Bool) -> Bool {
+// Whether `quote` is what an offer found, and every offer before that one is passed over.
+spec fn is_first_choice(quote: Quote, month: YearMonth, offers: [Offer]) -> Bool {
+  quote.month == month and any i, offer in offers {
+    is_offered(quote, offer) and every j in 0..i { is_passed_over(offers[j]) }
+  }
+}
+
+// Whether this offer bears out the quote, and is against a month that's settled, if any.
+spec fn is_offered(quote: Quote, offer: Offer) -> Bool {
+  offer.source == quote.source
+    and offer.finding == :ticks(quote.ticks)
+    and (offer.source is :own_trades or saw_anchor(offer, is_settled: true))
+}
+
+spec fn is_borne_out(quote: Quote, offers: [Offer]) -> Bool {
+  any offer in offers { is_offered(quote, offer) }
+}
+
+spec fn is_passed_over(offer: Offer) -> Bool {
+  offer.finding is :nothing or saw_anchor(offer, is_settled: false)
+}
+
+// Whether this worker has seen the outcome of the month that the offer is against, and found it to
+// be settled or not.
+spec fn saw_anchor(offer: Offer, is_settled: Bool) -> Bool {
   any wait_for_outcome(month) returned outcome {
-    link.anchor == month and (outcome is :published(_) | :kept(_)) == is_settled
+    offer.source.anchor() == month and (outcome is :published(_) | :kept(_)) == is_settled
   }
 }
 
 // Whether the reason that the clerk is given is true.
-spec fn is_reason(reason: Reason, link: Link, fills: [Fill]) -> Bool {
+spec fn is_reason(reason: Reason, offers: [Offer]) -> Bool {
   match reason {
-    :no_trades => fills.is_empty()
-    :too_much_volume => average.volume_of(fills) > Int.max_value()
-    :anchor_unsettled(anchor) => link.anchor == anchor and saw_anchor(link, is_settled: false)
+    :passed_over(gaps) => gaps.size == offers.size
+      and every i, gap in gaps { is_gap(gap, offers[i]) }
+    :too_much_volume => any i, offer in offers {
+      offer.finding is :too_much_volume and every j in 0..i { is_passed_over(offers[j]) }
+    }
     :below_one_tick => publisher.publish returned :refused(:below_one_tick)
     :too_large => publisher.publish returned :refused(:too_large)
   }
 }
 
-// Averages the trades on another core, which needn't wait for the anchor, and then waits for it.
-fn prepare_quote(link: Link, fills: [Fill]) -> Quote {
-  claim if succeeds { is_quote_for(result, link, fills) }
-  claim if fails Reason.no_trades { fills.is_empty() }
-  claim if fails Reason.too_much_volume { average.volume_of(fills) > Int.max_value() }
-
-  ticks = cores.compute(() => average.of(fills)) catch e {
-    fail match e {
-      :no_trades => Reason.no_trades
-      :too_much_volume => Reason.too_much_volume
-    }
+spec fn is_gap(gap: Gap, offer: Offer) -> Bool {
+  match gap {
+    :no_price(source) => offer.source == source and offer.finding is :nothing
+    :unsettled(month) => offer.source.anchor() == month
+      and offer.finding is not :nothing
+      and saw_anchor(offer, is_settled: false)
   }
-
-  source: Source = if link.anchor is some(anchor) { :traded_spread(anchor) } else { :own_trades }
-  quote = Quote { month: link.month, source, ticks: ticks else fail NoAnswer {} }
-  if link.anchor is some(anchor) and not wait_for_outcome(anchor).is_settled() {
-    fail Reason.anchor_unsettled(anchor)
-  }
-
-  quote
 }
 
 fn wait_for_outcome(month: YearMonth) -> Outcome {

@@ -58,12 +58,13 @@ test "every month is settled, by any number of workers" {
 test "a refused month holds back its own branch and no other" {
   outcomes = run_with(march_trade + "2027-03,2027-06,100,1\n" + september_trade + december_trade)
   expect outcomes[june] == :refused(:below_one_tick)
-  expect outcomes[september] == :refused(:anchor_unsettled(june))
+  expect outcomes[september] == :refused(:passed_over([:unsettled(june)]))
   expect visible_rows() == [march_row, december_row]
 }
 
 test "a later run adds the months that had no trades" {
-  expect run_with(march_trade + september_trade)[june] == :refused(:no_trades)
+  expect run_with(march_trade + september_trade)[june]
+    == :refused(:passed_over([:no_price(:traded_spread(march))]))
   expect visible_rows() == [march_row]
 
   outcomes = run_with(all_trades)
@@ -75,8 +76,8 @@ test "nothing is derived from a published price that this run's trades don't giv
   _ = run_with(march_trade)
   outcomes = run_with(each("2027-03,,101,1\n", "") + june_trade + december_trade)
   expect outcomes[march] is :disputed(Entry { ticks: 100, .. })
-  expect outcomes[june] == :refused(:anchor_unsettled(march))
-  expect outcomes[december] == :refused(:anchor_unsettled(march))
+  expect outcomes[june] == :refused(:passed_over([:unsettled(march)]))
+  expect outcomes[december] == :refused(:passed_over([:unsettled(march)]))
   expect visible_rows() == [march_row]
 }
 
@@ -95,7 +96,7 @@ test "a published month is disputed if a later chain gives it another anchor" {
   outcomes = run_with(march_trade + june_trade + trade + "2027-09,2027-12,1,1\n", links: links)
   expect outcomes[june] is :kept(_)
   expect outcomes[september] is :disputed(Entry { ticks: 97, .. })
-  expect outcomes[december] == :refused(:anchor_unsettled(september))
+  expect outcomes[december] == :refused(:passed_over([:unsettled(september)]))
   expect visible_rows() == [march_row, june_row, september_row]
 }
 
