@@ -106,7 +106,7 @@ fn render(board: Board) -> Text {
 }
 
 // Publishes each row again, so that a file which breaks the board's rules is never built on.
-fn parse(text: Str, tick: TickSize) -> Board {
+pub fn parse(text: Str, tick: TickSize) -> Board {
   // No row that was parsed is dropped, moved or given another price.
   claim if succeeds {
     csv.Reader.decode<Row>.calls.map(

@@ -1,4 +1,5 @@
 // settle --chain FILE --trades FILE --tick SIZE --board FOLDER [--workers N] [--lots N]
+//   [--previous FILE]
 import cli
 import io
 import system
@@ -27,6 +28,7 @@ data Options {
   board: cli.File,           // the folder for this contract and day, where members read prices.csv
   workers: WorkerCount = 4,  // how many months to work on at once
   lots: LotCount?,           // the day's volume, to check that the trades file is whole
+  previous: cli.File?,       // an earlier day's prices.csv, for spreads that didn't trade today
 }
 
 Options is cli.Cli { tick as "--tick SIZE", board as "--board FOLDER" }
@@ -39,18 +41,20 @@ fn read_file<T: Owned>(file: cli.File, parse: fn(Str) -> T fails Problem) -> T {
   parse(text) catch problem { fail Failure.bad_input("{file.text()}: {problem.message}") }
 }
 
-// Returns whether every month is settled. Both inputs are checked before anything is published.
+// Returns whether every month is settled. Every input is checked before anything is published.
 fn run(options: Options) -> Bool {
   // No month is worked on unless the trades have the total that the clerk gave.
-  claim before settlement.run(_, _, trades, _, _) {
+  claim before settlement.run(_, _, trades, _, _, _) {
     if options.lots is some(lots) { trades.has_total(lots) }
   }
 
   tick = options.tick
   chain = read_file(options.chain, text => chains.read(text))
   trades = read_file(options.trades, text => trade_files.read(text, chain, tick, options.lots))
+  previous = options.previous.map(file => read_file(file, text => board_file.parse(text, tick)))
 
-  outcomes = settlement.run(options.board.path(), chain, trades, tick, options.workers) catch e {
+  folder = options.board.path()
+  outcomes = settlement.run(folder, chain, trades, previous, tick, options.workers) catch e {
     fail match e {
       Problem(problem) => Failure.bad_input("{options.board.text()}/{problem.message}")
       else => Failure.cut_short("the board may be incomplete: {e}")

@@ -194,6 +194,132 @@ test "a published month is still agreed with if its anchor and backup change pla
   })
 }
 
+const with_previous = "{command} --previous previous.csv"
+const previous_board = """
+  month,price,ticks,anchor,spread_ticks,note
+  2026-12,4490.00,17960,,,own trades
+  2027-03,4500.00,18000,2026-12,-40,spread 2026-12/2027-03
+  2027-09,4508.00,18032,2027-03,-32,spread 2027-03/2027-09
+  2027-06,4506.00,18024,2027-09,8,previous spread 2027-09/2027-06
+  2027-12,4511.00,18044,2027-09,-12,spread 2027-09/2027-12
+
+  """
+
+test "a month falls back on the previous spread, and is disputed once that source is gone"
+    with scenarios {
+  rows = "2027-03,2027-09,-7.00,1\n2027-09,2027-12,-1.50,4\n2027-06,2027-12,-9.00,50\n"
+  first_report = """
+    2027-03 published at 4512.50 from own trades
+    2027-06 published at 4518.50 from previous spread 2027-03/2027-06 at -6.00
+    2027-09 published at 4519.50 from spread 2027-03/2027-09 at -7.00
+    2027-12 published at 4521.00 from spread 2027-09/2027-12 at -1.50
+
+    """
+  last_report = "2027-03 already published at 4512.50 from own trades\n"
+    + "2027-06 DISPUTED: already published at 4518.50 from previous spread 2027-03/2027-06 "
+    + "at -6.00, which these inputs don't give\n"
+    + "2027-09 already published at 4519.50 from spread 2027-03/2027-09 at -7.00\n"
+    + "2027-12 already published at 4521.00 from spread 2027-09/2027-12 at -1.50\n"
+
+  with_tool(() => {
+    write_file("chain.csv", chain_with_backups)
+    write_file("trades.csv", march_trades + rows)
+    write_file("previous.csv", previous_board)
+    expect run_command(with_previous) == CommandResult { stdout: first_report }
+    expect board_rows().has("2027-06,4518.50,18074,2027-03,-24,previous spread 2027-03/2027-06")
+    expect scenarios.read_file("previous.csv") == previous_board
+
+    // The late spread gives the same price, but it isn't the source that the board names.
+    write_file("trades.csv", march_trades + rows + "2027-03,2027-06,-6.00,5\n")
+    expect run_command(with_previous)
+      == CommandResult { stdout: first_report.replace("published", "already published") }
+    expect run_command(command) == unsettled(last_report)
+  })
+}
+
+test "if every source is passed over, the clerk is told why for each" with scenarios {
+  stdout = "2027-03 published at 4512.50 from own trades\n"
+    + "2027-06 REFUSED: no spread traded against 2027-03; no previous spread against 2027-03\n"
+    + "2027-09 published at 4520.50 from previous spread 2027-03/2027-09 at -8.00\n"
+    + "2027-12 REFUSED: no spread traded against 2027-09; its backup 2027-06 is refused or "
+    + "disputed; no previous spread against 2027-09; no previous spread against 2027-06\n"
+
+  with_tool(() => {
+    write_file("chain.csv", chain_with_backups)
+    write_file("trades.csv", march_trades + "2027-06,2027-09,-0.25,2\n2027-06,2027-12,-2.00,1\n")
+    write_file(
+      "previous.csv",
+      """
+        month,price,ticks,anchor,spread_ticks,note
+        2027-03,4500.00,18000,,,own trades
+        2027-09,4508.00,18032,2027-03,-32,spread 2027-03/2027-09
+
+        """,
+    )
+    expect run_command(with_previous) == unsettled(stdout)
+  })
+}
+
+test "--previous rescues neither a front month nor a price below one tick" with scenarios {
+  stdout = """
+    2027-03 published at 1.00 from own trades
+    2027-12 REFUSED: it has no trades
+    2027-06 REFUSED: its price would be below one tick
+    2027-09 REFUSED: its anchor 2027-06 is refused or disputed
+
+    """
+  rows = "2027-03,,1.00,1\n2027-03,2027-06,1.00,1\n2027-06,2027-09,-0.25,2\n"
+
+  with_tool(() => {
+    write_file("chain.csv", "month,anchor\n2027-03,\n2027-12,\n2027-06,2027-03\n2027-09,2027-06\n")
+    write_file("trades.csv", trades_header + rows)
+    write_file("previous.csv", previous_board)
+    expect run_command(with_previous) == unsettled(stdout)
+  })
+}
+
+test "--previous has to be a board at today's tick size, even if no month needs it" with scenarios {
+  header = "month,price,ticks,anchor,spread_ticks,note\n"
+  half_ticks =
+    "2027-03,4500.0,9000,,,own trades\n2027-06,4506.0,9012,2027-03,-12,spread 2027-03/2027-06\n"
+  damaged = "this row is damaged, or was settled with another tick size"
+  (text, problem) = each(
+    (header + half_ticks, "line 2: {damaged}"),
+    (previous_board.replace(",-12,", ",-11,"), "line 6: {damaged}"),
+    ("", "the header has no month column"),
+    (trades_text, "the header has no ticks column"),
+  )
+
+  with_tool(() => {
+    expect run_command(with_previous) == stopped(2, "previous.csv: no such file or folder")
+    write_file("previous.csv", text)
+    expect run_command(with_previous) == stopped(2, "previous.csv: {problem}")
+    expect board_text() is none
+
+    write_file("previous.csv", header)
+    expect run_command(with_previous) == CommandResult { stdout: full_report }
+  })
+}
+
+test "a board with previous spreads serves as the next day's --previous" with scenarios {
+  stdout = """
+    2027-03 published at 100.00 from own trades
+    2027-06 published at 106.00 from previous spread 2027-03/2027-06 at -6.00
+    2027-09 published at 108.00 from previous spread 2027-06/2027-09 at -2.00
+
+    """
+
+  with_tool(() => {
+    write_file("trades.csv", march_trades)
+    write_file("previous.csv", previous_board)
+    expect run_command(with_previous).exit_code == 0
+
+    write_file("trades.csv", trades_header + "2027-03,,100,1\n")
+    expect run_command(command.replace("day", "next --previous day/prices.csv"))
+      == CommandResult { stdout }
+  })
+}
+
 test "bad input exits with 2 and publishes nothing" with scenarios {
   with_tool(() => {
     expect run_command(command.replace("chain.csv", "x")) == stopped(2, "x: no such file or folder")

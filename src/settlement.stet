@@ -68,10 +68,12 @@ fn Progress.outcome_of(self, month: YearMonth) -> Outcome? { @outcomes.get(month
 
 // Settles each month onto the board in `folder`, and returns the outcomes in the chain's order.
 // If this fails, the prices that it has published stay, and another run can finish the job.
+// `previous` is an earlier day's board, whose spreads are the last resort.
 pub fn run(
   folder: Path,
   chain: Chain,
   trades: Trades,
+  previous: Board?,
   tick: TickSize,
   workers: WorkerCount,
 ) -> List<(Link, Outcome)> {
@@ -85,7 +87,7 @@ pub fn run(
   with Inbox = mailbox.new() {
     (_, outcomes) = tasks.all(
       () => publisher.serve(folder, earlier),
-      () => run_workers(chain, trades, earlier, workers),
+      () => run_workers(chain, trades, previous, earlier, workers),
     )
 
     outcomes
@@ -96,11 +98,12 @@ pub fn run(
 fn run_workers(
   chain: Chain,
   trades: Trades,
+  previous: Board?,
   earlier: Board,
   workers: WorkerCount,
 ) -> List<(Link, Outcome)> {
   with Agenda = Progress { chain } {
-    tasks.each_index(min(workers, chain.links.size), _ => work(trades, earlier))
+    tasks.each_index(min(workers, chain.links.size), _ => work(trades, previous, earlier))
     Inbox.close()
 
     chain.links.map(link => {
@@ -109,12 +112,12 @@ fn run_workers(
   }
 }
 
-fn work(trades: Trades, earlier: Board) {
+fn work(trades: Trades, previous: Board?, earlier: Board) {
   // Each month is settled from its own sources, and is given its own outcome.
   claim before settle(month, offers, entry) {
     last Agenda.start_next returned some(link)
       and link.month == month
-      and offers == sources.offers_for(link, trades)
+      and offers == sources.offers_for(link, trades, previous)
       and entry == earlier.find(month)
   }
 
@@ -122,7 +125,7 @@ fn work(trades: Trades, earlier: Board) {
 
   while Agenda.start_next() is some(link) {
     // The trades are averaged on another core, which needn't wait for any anchor.
-    offers = cores.compute(() => sources.offers_for(link, trades)) else fail NoAnswer {}
+    offers = cores.compute(() => sources.offers_for(link, trades, previous)) else fail NoAnswer {}
     outcome = settle(link.month, offers, earlier.find(link.month))
     Agenda.finish(link.month, outcome)
   }

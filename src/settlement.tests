@@ -28,7 +28,7 @@ fn run_with(
 ) -> Map<YearMonth, Outcome> {
   chain = chains.read(links)
   trades = trade_files.read("month,against,price,quantity\n{rows}", chain, 1)
-  Map.of(run("day", chain, trades, 1, workers), ((link, outcome)) => (link.month, outcome))
+  Map.of(run("day", chain, trades, none, 1, workers), ((link, outcome)) => (link.month, outcome))
 }
 
 fn visible_rows() -> List<Text> {
@@ -220,7 +220,7 @@ fn rounds_of_quotes(links: Str, rows: Str, workers: WorkerCount) -> List<List<In
 
         found
       },
-      () => run_workers(chain, trades, Board.new(1), workers),
+      () => run_workers(chain, trades, none, Board.new(1), workers),
     )
 
     rounds
