@@ -566,12 +566,17 @@ type FewLots = Int where 1 <= it <= 3
 type Market = own | anchor_first | anchor_second | other(MonthNumber)
 data SampleTrade { month: MonthNumber, against: MonthNumber?, ticks: FewTicks, lots: FewLots }
 
-// One run's inputs. `anchors[i]` is the anchor of month i + 1.
-data SampleDay { anchors: List<Int?>, trades: List<SampleTrade> }
+// One run's inputs. Item i of `anchors`, `backups` and `previous` is about month i + 1.
+data SampleDay {
+  anchors: List<Int?>,
+  trades: List<SampleTrade>,
+  backups: List<Int?> = [none, none, none, none],
+  previous: List<Int?>? = none,  // an earlier day's ticks
+}
 
-// Works out a month's own price, or its spread's, from the words of SPEC.md and NOTES.md.
-fn model_mean(month: Int, day: SampleDay) -> Int? {
-  anchor = day.anchors[month - 1]
+// The model is written from the words of SPEC.md and NOTES.md. This works out a month's own price,
+// or its spread's against `anchor`.
+fn model_mean(month: Int, anchor: Int?, day: SampleDay) -> Int? {
   var lots = List<Int>()
   for trade in day.trades {
     for _ in 0..trade.lots {
@@ -590,31 +595,95 @@ fn model_mean(month: Int, day: SampleDay) -> Int? {
   (F64(lots.sum()) / F64(lots.size)).round().to_int()
 }
 
-fn model_price(month: Int, day: SampleDay) -> Int? {
-  mean = try model_mean(month, day)
-  price = if day.anchors[month - 1] is some(leg) {
-    (try model_price(leg, day)) - mean
-  } else {
-    mean
+// `ticks` is none if the source has no price, and `missing` is then the reason.
+data ModelSource { against: Int?, ticks: Int?, note: Text, missing: Text }
+
+fn model_sources(month: Int, day: SampleDay) -> List<ModelSource> {
+  if day.anchors[month - 1] is none {
+    ticks = model_mean(month, none, day)
+    return [ModelSource { against: none, ticks, note: "own trades", missing: "it has no trades" }]
   }
 
-  if price >= 1 { price } else { none }
+  legs = [day.anchors[month - 1], day.backups[month - 1]].filter_map(leg => leg)
+  var sources = legs.map(leg => ModelSource {
+    against: leg,
+    ticks: model_mean(month, leg, day),
+    note: "spread {month_cell(leg)}/{month_cell(month)}",
+    missing: "no spread traded against {month_cell(leg)}",
+  })
+
+  previous = day.previous else return sources
+  for leg in legs {
+    sources.push(ModelSource {
+      against: leg,
+      ticks: if (previous[leg - 1], previous[month - 1]) is (some(a), some(b)) {
+        a - b
+      } else {
+        none
+      },
+      note: "previous spread {month_cell(leg)}/{month_cell(month)}",
+      missing: "no previous spread against {month_cell(leg)}",
+    })
+  }
+
+  sources
 }
+
+// The report's words for a month, its price if it's settled, and its row if this run adds one.
+data ModelOutcome { words: Text, ticks: Int? = none, new_row: Text? = none }
+
+// `earlier` has the rows that were already on the board.
+fn model_outcome(month: Int, day: SampleDay, earlier: [Text]) -> ModelOutcome {
+  shown = earlier.first_where(line => line.starts_with(month_cell(month)))
+  var reasons = List<Text>()
+  for source in model_sources(month, day) {
+    var ticks = source.ticks else {
+      reasons.push_unique(source.missing)
+      continue
+    }
+
+    var spread_cell = ""
+    if source.against is some(leg) {
+      leg_ticks = model_outcome(leg, day, earlier).ticks else {
+        role = if day.anchors[month - 1] == leg { "anchor" } else { "backup" }
+        reasons.push_unique("its {role} {month_cell(leg)} is refused or disputed")
+        continue
+      }
+
+      spread_cell = "{ticks}"
+      ticks = leg_ticks - ticks
+    }
+
+    row = "{month_cell(month)},{price_cell(ticks)},{ticks},"
+      + "{month_cell(source.against)},{spread_cell},{source.note}"
+    if shown == row {
+      return ModelOutcome { words: "already published {in_words(row)}", ticks }
+    }
+
+    if shown is not none { continue }
+    if ticks < 1 {
+      return ModelOutcome { words: "REFUSED: its price would be below one tick" }
+    }
+
+    return ModelOutcome { words: "published {in_words(row)}", ticks, new_row: row }
+  }
+
+  row = shown else return ModelOutcome { words: "REFUSED: {reasons.join("; ")}" }
+  ModelOutcome {
+    words: "DISPUTED: already published {in_words(row)}, which these inputs don't give",
+  }
+}
+
+fn in_words(row: Str) -> Text {
+  cells = row.split(',').list()
+  spread = cells[4].to_int().map(ticks => " at {price_cell(ticks)}") else ""
+  "at {cells[1]} from {cells[5]}{spread}"
+}
+
+fn price_cell(ticks: Int) -> Text { (F64(ticks) / 4).to_fixed(2) }
 
 fn month_cell(month: Int?) -> Text {
   if month is some(number) { "2027-0{number}" } else { "" }
-}
-
-// The month's row on a board that only this day's inputs have gone into.
-fn model_row(month: Int, day: SampleDay) -> Text? {
-  ticks = try model_price(month, day)
-  var source = ",,own trades"
-  if day.anchors[month - 1] is some(anchor) {
-    spread = try model_mean(month, day)
-    source = "{month_cell(anchor)},{spread},spread {month_cell(anchor)}/{month_cell(month)}"
-  }
-
-  "{month_cell(month)},{(F64(ticks) / 4).to_fixed(2)},{ticks},{source}"
 }
 
 type Sample = (MonthNumber, Market, FewTicks, FewLots)
@@ -645,8 +714,14 @@ fn sample_day(anchor_choices: [u8; 4], samples: [Sample]) -> SampleDay {
 }
 
 fn run_day(day: SampleDay, gives_lots: Bool = false) -> CommandResult {
-  var chain = "month,anchor\n", rows = copy trades_header
-  for i, anchor in day.anchors { chain.add("{month_cell(i + 1)},{month_cell(anchor)}\n") }
+  has_backups = day.backups.any(backup => backup is not none)
+  var chain = if has_backups { "month,anchor,backup\n" } else { "month,anchor\n" }
+  for i, anchor in day.anchors {
+    backup_cell = if has_backups { ",{month_cell(day.backups[i])}" } else { "" }
+    chain.add("{month_cell(i + 1)},{month_cell(anchor)}{backup_cell}\n")
+  }
+
+  var rows = copy trades_header
   for SampleTrade { month, against, ticks, lots } in day.trades {
     rows.add("{month_cell(month)},{month_cell(against)},{F64(ticks) / 4},{lots}\n")
   }
@@ -654,7 +729,16 @@ fn run_day(day: SampleDay, gives_lots: Bool = false) -> CommandResult {
   write_file("chain.csv", chain)
   write_file("trades.csv", rows)
   option = if gives_lots { " --lots {day.trades.sum(trade => trade.lots)}" } else { "" }
-  run_command(command + option)
+  previous = day.previous else return run_command(command + option)
+
+  var earlier_day = "month,price,ticks,anchor,spread_ticks,note\n"
+  for i, entry in previous {
+    ticks = entry else continue
+    earlier_day.add("{month_cell(i + 1)},{price_cell(ticks)},{ticks},,,own trades\n")
+  }
+
+  write_file("previous.csv", earlier_day)
+  run_command(with_previous + option)
 }
 
 fn board_rows() -> List<Text> {
@@ -675,38 +759,34 @@ fn correct_refused_trades(take day: SampleDay) -> SampleDay {
   day
 }
 
+// Runs the day, and compares the report, the exit code and the board with the model's.
+fn check_day(day: SampleDay, gives_lots: Bool = false) {
+  earlier = if board_text() is none { [] } else { board_rows() }
+  outcomes = [1, 2, 3, 4].map(month => model_outcome(month, day, earlier))
+  finished = run_day(day, gives_lots)
+
+  lines = finished.stdout.lines().map(line => Text(line))
+  expected = List.filled_by(4, i => "{month_cell(i + 1)} {outcomes[i].words}")
+  expect lines.sorted() == expected
+  for i, line in expected {
+    for leg in [day.anchors[i], day.backups[i]].filter_map(leg => leg) {
+      expect (lines.find(expected[leg - 1]), lines.find(line)) is (some(a), some(b)) and a < b
+    }
+  }
+
+  expect finished.exit_code == if outcomes.all(it => it.ticks is not none) { 0 } else { 1 }
+  expect board_rows()[..earlier.size] == earlier
+  expect board_rows()[earlier.size..].sorted() == outcomes.filter_map(outcome => outcome.new_row)
+}
+
 test "the board matches a simple model" (
   anchor_choices: [u8; 4],
   samples: [Sample; 12],
   gives_lots: Bool,
 ) with scenarios {
-  with_tool(() => {
-    day = correct_refused_trades(sample_day(anchor_choices, samples))
-    expected = [1, 2, 3, 4].filter_map(month => model_row(month, day))
-    expect run_day(day, gives_lots).exit_code == if expected.size == 4 { 0 } else { 1 }
-    expect board_rows().sorted() == expected
-  })
-}
-
-table Status | words: Str {
-  published  | "published at"
-  kept       | "already published at"
-  disputed   | "DISPUTED:"
-  refused    | "REFUSED:"
-}
-
-// What a run should say of a month, given the rows that were already on the board.
-fn model_status(month: Int, day: SampleDay, earlier: [Text]) -> Status {
-  var row = model_row(month, day)
-  if day.anchors[month - 1] is some(anchor)
-      and model_status(anchor, day, earlier) is :disputed | :refused {
-    row = none
-  }
-
-  match earlier.first_where(line => line.starts_with(month_cell(month))) {
-    some(line) => if row == line { :kept } else { :disputed }
-    none => if row is none { :refused } else { :published }
-  }
+  with_tool(
+    () => check_day(correct_refused_trades(sample_day(anchor_choices, samples)), gives_lots)
+  )
 }
 
 type TradeCount = Int where 0 <= it <= 12
@@ -723,26 +803,61 @@ test "a second run with other inputs matches a simple model" (
   later_choices[moved - 1] = new_choice
 
   with_tool(() => {
-    _ = run_day(correct_refused_trades(sample_day(anchor_choices, samples[..early_count])))
-    earlier = board_rows()
-    day = correct_refused_trades(sample_day(later_choices, samples))
-    finished = run_day(day)
+    check_day(correct_refused_trades(sample_day(anchor_choices, samples[..early_count])))
+    check_day(correct_refused_trades(sample_day(later_choices, samples)))
+  })
+}
 
-    var added = List<Text>(), exit_code = 0
-    lines = finished.stdout.lines().sorted()
-    expect lines.size == 4
-    for month in 1..=4 {
-      status = model_status(month, day, earlier)
-      expect lines[month - 1].starts_with("{month_cell(month)} {status.words}")
-      if status is :published {
-        added.push(model_row(month, day) else panic("it has a price"))
+type SmallPrice = Int where 1 <= it <= 12
+type SmallSpread = Int where -3 <= it <= 3
+
+// A month whose spreads trade only about half the time, so that each source is often needed.
+data ThinMonth {
+  anchor_choice: u8,
+  backup_choice: u8,
+  on_anchor: (Bool, SmallSpread),  // whether it traded, and at what price
+  on_backup: (Bool, SmallSpread),
+  is_first_leg: Bool,
+  previous: SmallPrice?,
+}
+
+// Month 4 is the front month, and each other month's anchor and backup are later than it.
+fn thin_day(front_price: SmallPrice, months: [ThinMonth; 4], has_previous: Bool) -> SampleDay {
+  var day = SampleDay { anchors: [none, none, none, none], trades: [] }
+  day.trades.push(SampleTrade { month: 4, against: none, ticks: front_price, lots: 1 })
+  for month in 1..=3 {
+    thin = months[month - 1]
+    anchor = month + 1 + Int(thin.anchor_choice) % (4 - month)
+    backup = month + 1 + Int(thin.backup_choice) % (4 - month)
+    day.anchors[month - 1] = anchor
+    if backup != anchor { day.backups[month - 1] = backup }
+
+    for (leg, (has_traded, ticks)) in [(anchor, thin.on_anchor), (backup, thin.on_backup)] {
+      (first, second) = if thin.is_first_leg { (month, leg) } else { (leg, month) }
+      if has_traded {
+        day.trades.push(SampleTrade { month: first, against: second, ticks, lots: 1 })
       }
-
-      if status is :disputed | :refused { exit_code = 1 }
     }
+  }
 
-    expect finished.exit_code == exit_code
-    expect board_rows()[..earlier.size] == earlier
-    expect board_rows()[earlier.size..].sorted() == added
+  if has_previous {
+    day.previous = months.map(thin => thin.previous.map(ticks => Int(ticks)))
+  }
+
+  day
+}
+
+// Before each run, one month gets other anchors, spreads and a previous price.
+test "runs with backups and previous spreads match a simple model" (
+  front_price: SmallPrice,
+  first_months: [ThinMonth; 4],
+  runs: [(MonthNumber, ThinMonth, Bool); 3],
+) with scenarios {
+  with_tool(() => {
+    var months = first_months
+    for (moved, thin, has_previous) in runs {
+      months[moved - 1] = thin
+      check_day(thin_day(front_price, months, has_previous))
+    }
   })
 }
