@@ -25,10 +25,14 @@ fn run_with(
   rows: Str,
   workers: WorkerCount = 4,
   links: Str = chain_text,
+  previous: Board? = none,
 ) -> Map<YearMonth, Outcome> {
   chain = chains.read(links)
   trades = trade_files.read("month,against,price,quantity\n{rows}", chain, 1)
-  Map.of(run("day", chain, trades, none, 1, workers), ((link, outcome)) => (link.month, outcome))
+  Map.of(
+    run("day", chain, trades, previous, 1, workers),
+    ((link, outcome)) => (link.month, outcome),
+  )
 }
 
 fn visible_rows() -> List<Text> {
@@ -198,6 +202,72 @@ test "of three runs at once, just one publishes each month" {
     expect runs.count(outcomes => outcomes[month] is :published(_)) == 1
     expect runs.count(outcomes => outcomes[month] is :kept(_)) == 2
   }
+}
+
+// Each of the four sources settles one month here. September's backup is final before its anchor
+// is, and the others can't tell their source until they know that April is refused.
+const fallback_chain = """
+  month,anchor,backup
+  2027-03,,
+  2027-04,2027-03,
+  2027-06,2027-03,2027-04
+  2027-09,2027-06,2027-03
+  2027-12,2027-04,2027-09
+  2028-03,2027-04,2027-12
+  """
+
+const fallback_trades = march_trade
+  + "2027-03,2027-04,100,1\n"  // April is refused, but only once the board has seen its quote.
+  + "2027-04,2027-06,-1,1\n2027-06,2027-09,5,1\n2027-03,2027-09,-7,1\n"
+  + "2027-04,2027-12,-1,1\n2027-12,2027-09,3,1\n"
+
+const fallback_previous = """
+  month,price,ticks,anchor,spread_ticks,note
+  2027-03,50,50,,,own trades
+  2027-04,51,51,,,own trades
+  2027-06,54,54,,,own trades
+  2027-09,60,60,,,own trades
+  2027-12,70,70,,,own trades
+  2028-03,90,90,,,own trades
+  """
+
+// Each is derived from the one before, so this is the only order.
+const fallback_rows: List<Text> = [
+  march_row,
+  "2027-06,104,104,2027-03,-4,previous spread 2027-03/2027-06",
+  "2027-09,99,99,2027-06,5,spread 2027-06/2027-09",
+  "2027-12,102,102,2027-09,-3,spread 2027-09/2027-12",
+  "2028-03,122,122,2027-12,-20,previous spread 2027-12/2028-03",
+]
+
+fn run_fallbacks(workers: WorkerCount) -> Map<YearMonth, Outcome> {
+  run_with(fallback_trades, workers, fallback_chain, board_file.parse(fallback_previous, 1))
+}
+
+fn is_fallback_board_sound() -> Bool { fallback_rows.starts_with(visible_rows()) }
+
+test "each month gets the same source with any number of workers, whatever fails" {
+  workers = each(1, 6)
+  always(is_fallback_board_sound, () => {
+    simulate(() => sim.with_crashes(() => {
+      _ = run_fallbacks(workers) catch e { expect e is io.Error(_) }
+    }))
+
+    Disk.restart(Sim.below(9))
+    expect run_fallbacks(3).count((_, outcome) => outcome.is_settled()) == 5
+  })
+
+  expect visible_rows() == fallback_rows
+}
+
+test "runs at once agree on each month's source, and just one publishes it" {
+  runs = always(is_fallback_board_sound, () => {
+    simulate(only: [], () => tasks.map([2, 3, 6], workers => run_fallbacks(workers)))
+  })
+
+  expect visible_rows() == fallback_rows
+  expect runs.sum(outcomes => outcomes.count((_, outcome) => outcome is :published(_))) == 5
+  expect runs.sum(outcomes => outcomes.count((_, outcome) => outcome is :kept(_))) == 10
 }
 
 // Stands in for the board's task, and holds its answers until every worker is waiting. Returns the
