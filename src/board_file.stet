@@ -84,6 +84,11 @@ fn source_of(row: Row) -> Source {
 }
 
 fn row_for(entry: Entry, tick: TickSize) -> Row {
+  // A row shows the month and the spread that were used, and never passes one off as today's.
+  claim result.ticks == entry.ticks and result.anchor == entry.quote.source.anchor()
+  claim if result.anchor is not none { result.spread_ticks == entry.quote.ticks }
+  claim result.note.starts_with("previous spread ") == (entry.quote.source is :previous_spread(_))
+
   quote = entry.quote
   Row {
     month: quote.month,

@@ -147,13 +147,26 @@ fn anchors_first(links: [Link]) -> List<Link> {
   while next < ordered.size {
     invariant every link in ordered { links.has(link) }
     invariant every link in links { ordered.has(link) == is_ready(link, ordered[..next]) }
+    invariant every month: YearMonth {
+      done.has(month) == any j in 0..next { ordered[j].month == month }
+    }
+
+    invariant has_each_month_once(ordered) and has_anchors_first(ordered)
 
     month = ordered[next].month
     done.add(month)
     if dependents.get(month) is some(waiting) {
-      ordered.extend(
-        waiting.filter(link => is_done(link.anchor, done) and is_done(link.backup, done))
-      )
+      freed = waiting.filter(link => is_done(link.anchor, done) and is_done(link.backup, done))
+      prove has_each_month_once(freed)
+      prove every link in freed { links.has(link) and is_ready(link, ordered[..next + 1]) }
+      prove every link in freed { not is_ready(link, ordered[..next]) }
+      prove every link in links {
+        if is_ready(link, ordered[..next + 1]) and not is_ready(link, ordered[..next]) {
+          freed.has(link)
+        }
+      }
+
+      ordered.extend(freed)
     }
 
     next += 1
@@ -166,13 +179,25 @@ fn is_done(month: YearMonth?, done: Set<YearMonth>) -> Bool { done.has(month els
 
 // Returns the links that have each month as their anchor or backup, in the file's order.
 fn dependents_of(links: [Link]) -> Map<YearMonth, List<Link>> {
+  proved require has_each_month_once(links) and has_sound_backups(links)
+  claim are_dependents(result, links)
+
   var dependents = Map<YearMonth, List<Link>>()
-  for link in links {
+  for i, link in links {
+    invariant are_dependents(dependents, links[..i])
+
     if link.anchor is some(anchor) { dependents.get_or_insert(anchor, []).push(link) }
     if link.backup is some(backup) { dependents.get_or_insert(backup, []).push(link) }
   }
 
   dependents
+}
+
+spec fn are_dependents(dependents: Map<YearMonth, List<Link>>, links: [Link]) -> Bool {
+  every month: YearMonth {
+    waiting = links.filter(link => link.anchor == month or link.backup == month)
+    if dependents.get(month) is some(found) { found == waiting } else { waiting.is_empty() }
+  }
 }
 
 // Whether `link` could be settled once all of `settled` are.

@@ -48,6 +48,11 @@ fn run(options: Options) -> Bool {
     if options.lots is some(lots) { trades.has_total(lots) }
   }
 
+  // The workers get an earlier day's board just when the clerk named one.
+  claim before settlement.run(_, _, _, previous, _, _) {
+    (previous is none) == (options.previous is none)
+  }
+
   tick = options.tick
   chain = read_file(options.chain, text => chains.read(text))
   trades = read_file(options.trades, text => trade_files.read(text, chain, tick, options.lots))

@@ -148,16 +148,20 @@ fn settle(month: YearMonth, offers: [Offer], earlier: Entry?) -> Outcome {
       :kept(entry) => entry.quote.month == month
         and is_borne_out(entry.quote, offers)
         and publisher.publish returned :refused(:already_published(entry))
-      :disputed(entry) => earlier != entry or every offer in offers {
-        offer != Offer { source: entry.quote.source, finding: :ticks(entry.quote.ticks) }
-          or is_passed_over(offer)
-      }
-      :refused(reason) => earlier is not none or is_reason(reason, offers)
+      :disputed(entry) => (earlier == entry and is_contradicted(entry.quote, offers))
+        or any publisher.publish(quote) returned :refused(:already_published(entry)) {
+          quote != entry.quote
+        }
+      :refused(reason) => is_reason(reason, offers)
     }
   }
 
   // A published month is judged by the source that the board names, even if a better one has come.
-  eligible = offers.filter(offer => earlier is none or earlier?.quote.source == offer.source)
+  eligible = match earlier {
+    some(entry) => offers.filter(offer => offer.source == entry.quote.source)
+    none => copy offers
+  }
+
   quote = choose_quote(month, eligible) catch Reason(reason) {
     return if earlier is some(entry) { :disputed(entry) } else { :refused(reason) }
   }
@@ -176,7 +180,9 @@ fn settle(month: YearMonth, offers: [Offer], earlier: Entry?) -> Outcome {
 // about, so the choice doesn't depend on which worker is quickest.
 fn choose_quote(month: YearMonth, offers: [Offer]) -> Quote {
   var gaps = List<Gap>()
-  for Offer { source, finding } in offers {
+  for i, Offer { source, finding } in offers {
+    invariant gaps.size == i and every j in 0..i { is_gap(gaps[j], offers[j]) }
+
     if finding is :nothing {
       gaps.push(:no_price(source))
       continue
@@ -213,6 +219,13 @@ spec fn is_offered(quote: Quote, offer: Offer) -> Bool {
 
 spec fn is_borne_out(quote: Quote, offers: [Offer]) -> Bool {
   any offer in offers { is_offered(quote, offer) }
+}
+
+// Whether the quote's source is no longer offered, is passed over, or doesn't give its ticks.
+spec fn is_contradicted(quote: Quote, offers: [Offer]) -> Bool {
+  (every offer in offers { offer.source != quote.source }) or any offer in offers {
+    offer.source == quote.source and (is_passed_over(offer) or offer.finding != :ticks(quote.ticks))
+  }
 }
 
 spec fn is_passed_over(offer: Offer) -> Bool {
