@@ -2,7 +2,8 @@
 
 Settles the months of a futures contract in parallel, and publishes each price on a board that
 members read. A front month settles from its own trades. A deferred month is derived from calendar
-spreads against its anchor month, once the anchor's price is final on the board.
+spreads against its anchor month, once the anchor's price is final on the board. If that can't be
+done, it falls back on a second anchor, and then on an earlier day's spread.
 
 ## Running it
 `stet build` writes the program to tmp/main. Then:
@@ -45,6 +46,8 @@ It prints a line for each month, and members read day/prices.csv:
 - `--lots N` checks the trades file against the day's volume. The quantities of all its rows have to
   total N, counting each spread once and including trades that no month settles from, and it has to
   end with a line break. Without `--lots`, a file that was cut short is settled if it still parses.
+  It checks only the trades. **A chain that's cut short, or lacks an anchor, isn't caught,** and a
+  month that has lost its anchor is settled for good from its own trades, if it has any.
 
 | Exit code | Meaning |
 |-|-|
@@ -56,19 +59,45 @@ It prints a line for each month, and members read day/prices.csv:
 A million trades in 240 months take about a second. Each save rewrites the whole board, so the time
 grows with the square of the number of months, and 6,000 take about 40 seconds.
 
+## When a spread didn't trade
+The chain may have a `backup` column, which is empty or gives a deferred month a second anchor, and
+`--previous FILE` names an earlier day's prices.csv. A deferred month takes the first of these that
+has a spread, and is against a month that isn't refused or disputed:
+
+1. Today's spreads against its anchor.
+2. Today's spreads against its backup.
+3. The previous spread against its anchor: that day's price for the anchor minus the month's.
+4. The previous spread against its backup.
+
+The spread is subtracted from today's price of the month that it's against. The board's `anchor` has
+that month, and the note for 3 or 4 is like `previous spread 2027-03/2027-06`.
+
+- If that source fails, as with a price below one tick, the month is refused and no later one is
+  tried. If none can be taken, the report says why for each.
+- A price from a fallback is as final as any other, so a late spread doesn't replace it. Give
+  `--lots` too, or spreads that were cut off the trades file look as if they didn't trade.
+- Run again with the same `--previous`. A published month is disputed if the source that the board
+  names is gone, can't be taken or gives other ticks, even if another source gives the same price.
+- The earlier board has to have today's tick size. Nothing checks which day or contract it's from.
+
 ## What's proved
 **The board,** as the program keeps it in memory, from which the file is written:
-- A derived price comes after its anchor's, and is the anchor's ticks minus the spread's.
+- From any source, a derived price comes after the price that it's derived from, and is that price's
+  ticks minus the spread's.
+- A month's row has that month and spread, and its note begins `previous spread` just when the price
+  came from one.
 - Every price is a whole number of ticks, and at least one.
 - No month is there twice, and publishing never changes or removes an earlier price.
-- The board refuses a price only if the month is already there, its anchor isn't, or the price is
-  below one tick or too large.
+- The board refuses a price only if the month is already there, the month that it's derived from
+  isn't, or the price is below one tick or too large.
 
 **The chain and the trades,** from the point where a row has been parsed:
-- The chain has just the file's months and anchors, with each month once and after its anchor. It's
-  refused only if it's empty, repeats a month, or can't be put in such an order.
-- A front month gets all its own trades, and a deferred month all its spreads against its anchor,
-  priced as the anchor minus the month. Neither gets any other trade, and no trade counts twice.
+- The chain has just the file's months, anchors and backups, with each month once and after its
+  anchor and its backup. It's refused just when it's empty, repeats a month, gives a front month a
+  backup, gives a month its anchor as its backup, or can't be put in such an order.
+- A front month gets all its own trades. A deferred month gets all its spreads against its anchor,
+  and apart from those, all against its backup, each priced as that month minus the deferred one.
+  Neither gets any other trade, and no trade counts twice.
 - A trade is refused just when it names a month outside the chain, is a spread of a month against
   itself, is between two ticks, or has no `against` and a price of zero or below. So every trade in
   a front month's average is at least one tick.
@@ -79,12 +108,20 @@ grows with the square of the number of months, and 6,000 take about 40 seconds.
   its trades, and is within their range.
 
 **Each worker,** taken by itself:
-- Months are handed out in the chain's order, so none is started twice or before its anchor.
-- A worker only asks the board for the average of its month's trades, and only after it has been
-  told that the month's anchor is settled.
-- It agrees with a published price only if it finds the same anchor and the same ticks.
-- If it says that a month has no trades or too large a quantity, that's true. Any other reason for a
-  refusal is the one that it was given, by the board or for the anchor.
+- Months are handed out in the chain's order, so none is started twice, or before its anchor or its
+  backup.
+- A month has just the sources above, in that order, and a front month only its own trades. Today's
+  are averages of today's trades alone. A previous spread is the gap between the two months on the
+  earlier board, and exists just when both are there.
+- A worker asks the board at most once for a month, with what one source gave, and only after it has
+  been told that the month which that source is against is settled.
+- If the month wasn't on the board when the run began, each earlier source has no spread, or is
+  against a month that the worker was told is refused or disputed.
+- It agrees with a published price only if the source that the board names is still among the
+  month's, isn't passed over, and gives the same ticks. It disputes one only if that isn't so, or
+  the board answers with a month, source or ticks other than it asked for.
+- If it says that a source has no trades, no previous spread or too large a quantity, that's true.
+  Any other reason for a refusal is the one that it was given, by the board or for the other month.
 
 **Saving,** as far as the call that writes the ledger and the board:
 - A run loads the board once, after taking a lock. Each row that's parsed, from the board or its
@@ -95,13 +132,15 @@ grows with the square of the number of months, and 6,000 take about 40 seconds.
 
 ## What's only tested
 - Turning text into rows, and writing the board's file, the report and the exit code. Whole runs are
-  compared with a simple model, and so is a second run with other trades and anchors.
+  compared with a simple model, and so is a later run with other trades, anchors, backups and
+  previous prices. That covers the wording of refusals, and reading a row's source from its note.
 - That a whole file is accepted when its rows are sound, and settles the same with the right
   `--lots` as with none.
 - That with the whole file's total, a copy that's cut at any byte of its trades is refused, even
   inside a cell.
-- That the parts above are joined up: the workers get this run's chain and trades, each hears the
-  answer to its own request, and each is told its anchor's true outcome.
+- That the parts above are joined up: the workers get this run's chain, trades and earlier board,
+  each hears the answer to its own request, and each is told another month's true outcome.
+- That the same inputs give the same prices with any number of workers, and after a crash.
 - That the workers finish, and settle every month that can be settled.
 - That as many months are worked on at once as `--workers` says, and that their publishes match some
   sequential order.
@@ -115,4 +154,5 @@ doesn't show it. That affects only the speed, and little, since reading the trad
 ## What's checked on each run
 An existing board and its ledger are checked against the board's rules when they're loaded, and one
 has to start with all of the other. That can't tell if someone has made the same edit to both, or
-has removed the ledger as well as the last rows.
+has removed the ledger as well as the last rows. The file that `--previous` names is checked against
+the same rules, but not against a ledger, so rows that are missing from its end go unnoticed.
