@@ -1,10 +1,11 @@
 # Notes
 
 ## Open questions
-- **Which comes first, when a source's quantity is too large to count and the month that it's
-  against is refused or disputed too?** The rule for sources passes it over, but a run with no
-  backups and no `--previous` has to go on refusing the month for its quantity. Today, it's passed
-  over if the month has another source, and refuses the month for its quantity if it hasn't.
+- **Should a row outside `--window` be checked?** The ticket says that it's skipped, so a mistake in
+  it, such as a month that isn't in the chain or a price between two ticks, no longer makes the file
+  invalid. But skipping it altogether would break rules 7 to 9, which the ticket doesn't name. So
+  today it's still refused if it has no `against` and a price of zero or below, and its quantity
+  still counts toward `--lots`, which stays the whole day's volume.
 
 ## Rules that must always hold
 1. From any source, a derived price never appears on the board before the price that it's derived
@@ -26,6 +27,9 @@
     inputs give the same prices with any number of workers, and after a crash.
 11. With no backups and no `--previous`, a deferred month has one source and at most one reason for
     a refusal, and the fallbacks change nothing in the board, the report or its order.
+12. A trade outside `--window` never counts toward a price, and one inside it counts just as it
+    would with no window.
+13. Without `--window`, no trade is skipped, and a `time` column is ignored, whatever it holds.
 
 ## Other rules
 - A month is written as 2027-03, and has at most one anchor and one backup.
@@ -43,19 +47,31 @@
   month has only its own trades.
 - A source is passed over if it has no spread, or else if the month that it's against is refused or
   disputed. Any other failure refuses the month for that reason alone, and no later source is tried.
+- If a source's quantity is too large to count, and the month that it's against is refused or
+  disputed too, it's passed over if the month has another source. If it hasn't, the month is refused
+  for its quantity.
 - If every source is passed over, the refusal gives their reasons in order, without repeats, joined
   by `; `. The other months are still published.
-- The trades are invalid if any is between two ticks, names a month that isn't in the chain, is a
-  spread of a month against itself, or has a quantity below 1.
+- The trades are invalid if any that isn't skipped is between two ticks, names a month that isn't in
+  the chain, is a spread of a month against itself, or has a quantity below 1.
 - A row with no `against` and a price of zero or below is reported for that only if it has no other
-  mistake.
+  mistake that's checked.
+- A time is HH:MM:SS, with two digits in each part, from 00:00:00 to 23:59:59, and may go on with a
+  point and one to nine digits. Spaces around it are dropped in a cell, but not in the option.
+- `--window START-END` is invalid unless it's two such times, with START before END. A trade is in
+  it if its time is at or after START, and before END. The rows may be in any order.
+- With `--window`, the trades are invalid if they have no `time` column, or if any row's time is
+  empty or malformed. That's reported with the row's line, ahead of a mistake in its other cells.
+- A row outside the window is skipped, and a source with no trades in the window is untraded. Such a
+  row still needs the header's number of cells, can't have an empty `against` and a price of zero or
+  below, and with `--lots` needs a quantity of at least 1. Nothing else in it is checked.
 - `--lots` is a whole number from 0 to 9223372036854775807. With it, the trades are invalid unless
-  all their quantities total exactly that, and the file ends with a line break, even after a blank
-  row. Without it, neither is checked.
+  all their quantities, in or out of the window, total exactly that, and the file ends with a line
+  break, even after a blank row. Without it, neither is checked.
 - An invalid input leaves the board as it was and prints no report, even if every month is on it.
-- Several trades make one price by their average, weighted by quantity, over the whole trades file.
-  It's rounded to the nearest tick, and a tie goes away from zero. A spread is rounded before it's
-  subtracted.
+- Several trades make one price by their average, weighted by quantity, over the window, or the
+  whole trades file if there's none. It's rounded to the nearest tick, and a tie goes away from
+  zero. A spread is rounded before it's subtracted.
 - A spread with the anchor or backup as its second leg is negated, so that it's always that month
   minus the derived month, even when the derived month is the earlier one.
 - A deferred month's own trades, and spreads that don't join a month to its anchor or its backup,
@@ -80,3 +96,4 @@
 - The lock and the prices are protected by the folder's permissions alone. Anyone who can open it
   can hold the lock and keep a run waiting, and the ledger doesn't take on the board's permissions.
 - The board doesn't record its contract or day. A month that's on it but not in the chain stays.
+- The board doesn't record the window, so a later run agrees or disputes by what its own gives.
