@@ -1,0 +1,56 @@
+// Times of day, and the closing window whose trades settle the months.
+
+const nanos_per_second = 1_000_000_000
+const seconds_per_day = 86_400
+
+// std's TimeOfDay stops at milliseconds, and a trade's time may have nine places.
+pub data Time { nanos: Nanos }
+type Nanos = Int where 0 <= it < seconds_per_day * nanos_per_second  // since midnight
+
+Time is Shown, FromText {
+  misfit = "must be HH:MM:SS, with up to nine decimal places"
+
+  fn text(self) -> Text {
+    seconds = @nanos / nanos_per_second
+    parts = [seconds / 3600, seconds / 60 % 60, seconds % 60].map(part => part.zero_pad(2))
+    "{parts.join(":")}.{(@nanos % nanos_per_second).zero_pad(9)}"
+  }
+
+  fn read(text: Str) -> Time? { parse_time(text.bytes) }
+}
+
+fn parse_time(bytes: [u8]) -> Time? {
+  if bytes.size < 8 or bytes[2] != ':' or bytes[5] != ':' { return none }
+  hour = try bytes[0..2].parse_digits(10)
+  minute = try bytes[3..5].parse_digits(10)
+  second = try bytes[6..8].parse_digits(10)
+  if hour > 23 or minute > 59 or second > 59 { return none }
+
+  fraction = try parse_fraction(bytes[8..])
+  Time { nanos: (hour * 3600 + minute * 60 + second) * nanos_per_second + fraction }
+}
+
+// Reads what follows the seconds, as nanoseconds.
+fn parse_fraction(bytes: [u8]) -> Int? {
+  if bytes.is_empty() { return 0 }
+  if bytes[0] != '.' or bytes.size > 10 { return none }
+  digits = bytes[1..]
+  (try digits.parse_digits(10)) * 10.pow(9 - digits.size)
+}
+
+pub data Window { start: Time, end: Time } where start.nanos < end.nanos
+
+Window is Shown, FromText {
+  misfit = "must be START-END, such as 14:59:30-15:00:00, with START before END"
+
+  fn text(self) -> Text { "{@start}-{@end}" }
+
+  fn read(text: Str) -> Window? {
+    (first, second) = text.cut('-')
+    start = try Time.read(first)
+    end = try Time.read(try second)
+    if start.nanos < end.nanos { Window { start, end } } else { none }
+  }
+}
+
+pub fn Window.has(self, time: Time) -> Bool { @start.nanos <= time.nanos < @end.nanos }
