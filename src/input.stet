@@ -15,21 +15,29 @@ pub fn each_row<T: csv.Csv + Owned>(
   handle: fn(T, Int) fails Problem,
   optional: [Str] = [],
 ) fails Problem {
+  columns = csv.column_names<T>().filter(name => not optional.has(name))
+  each_raw_row(text, columns, row => handle(decode<T>(row, optional), row.line))
+}
+
+// Reads the columns that `T` has, and no others.
+pub fn decode<T: csv.Csv + Owned>(row: csv.Reader, optional: [Str] = []) -> T {
+  row.decode<T>(csv.RecordOptions { allow_missing: optional, trim_cells: true })
+}
+
+// Like `each_row`, for a file whose rows aren't all read alike. The header needs all of `columns`.
+pub fn each_raw_row(
+  text: Str,
+  columns: [Text],
+  handle: fn(csv.Reader) fails Problem | csv.RecordError,
+) fails Problem {
   {
     tidied = empty_blank_rows(text)
     var rows = csv.named_reader(if tidied is some(tidy) { tidy[..] } else { text }, ',')
-    for name in csv.column_names<T>() {
-      if not rows.names.has(name) and not optional.has(name) {
-        fail Problem { message: "the header has no {name} column" }
-      }
+    for name in columns {
+      if not rows.names.has(name) { fail Problem { message: "the header has no {name} column" } }
     }
 
-    while rows.next() {
-      handle(
-        rows.decode<T>(csv.RecordOptions { allow_missing: optional, trim_cells: true }),
-        rows.line,
-      )
-    }
+    while rows.next() { handle(rows) }
   } catch e {
     fail match e {
       csv.ParseError(reason) => problem_at(reason.line, "{reason.kind.message()}")
