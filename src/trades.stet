@@ -5,10 +5,21 @@ import ./average { Fill, Quantity }
 import ./chain as chains { Chain, Link }
 import ./input { Problem, problem_at }
 import ./prices { Price, TickSize }
+import ./window { Time, Window }
 
 // With `against`, it's a calendar spread, whose price is `month` minus `against`.
 data Trade { month: YearMonth, against: YearMonth?, price: Price, quantity: Quantity }
 Trade is csv.Csv
+
+// With a window, a row's time is read first, and decides whether it's read as a Trade.
+data Stamp { time: Time }
+Stamp is csv.Csv
+
+// What `--lots` needs from a row outside the window.
+data Volume { quantity: Quantity }
+Volume is csv.Csv
+
+const needs_price = "a trade with no against needs a price above zero"
 
 pub type LotCount = Int where it >= 0
 
@@ -22,7 +33,8 @@ pub type Trades {
   months: Set<YearMonth>,
   by_market: Map<Market, List<Fill>>,
   links: ProofOnly<List<Link>>,
-  rows: ProofOnly<List<Trade>>,  // every trade that has been added
+  rows: ProofOnly<List<Trade>>,        // every trade that has been added
+  skipped: ProofOnly<List<Quantity>>,  // the quantities that were counted outside the window
 }
   claim every month: YearMonth {
     @months.has(month) == any link in @links { link.month == month }
@@ -31,7 +43,7 @@ pub type Trades {
   claim chains.has_each_month_once(@links) and chains.has_anchors_first(@links)
   // Each market has all the trades that settle it, with the right sign, and no others.
   claim every market, fills in @by_market { are_fills_of(market, fills, @rows, @tick) }
-  claim @lots == lots_in(@rows)
+  claim @lots == lots_in(@rows, @skipped)
   // Only a spread can be at zero or below, even among the trades that no month settles from.
   claim every trade in @rows { trade.against is not none or trade.price > 0 }
   // A front month's average is never pulled down by a price at which no month could settle.
@@ -76,11 +88,15 @@ spec fn are_fills_of(market: Market, fills: [Fill], rows: [Trade], tick: TickSiz
       .map(trade => (price_for(trade, market), trade.quantity))
 }
 
-spec fn lots_in(rows: [Trade]) -> Int { rows.sum(trade => trade.quantity) }
-pub spec fn Trades.has_total(self, lots: Int) -> Bool { lots_in(@rows) == lots }
+spec fn lots_in(rows: [Trade], skipped: [Quantity]) -> Int {
+  rows.sum(trade => trade.quantity) + skipped.sum()
+}
+
+pub spec fn Trades.has_total(self, lots: Int) -> Bool { lots_in(@rows, @skipped) == lots }
 
 fn Trades.new(chain: Chain, tick: TickSize) -> Trades {
   claim result.links == chain.links and result.tick == tick and result.rows.is_empty()
+  claim result.skipped.is_empty()
 
   var by_market = Map<Market, List<Fill>>()
   for Link { month, anchor, backup } in chain.links {
@@ -95,6 +111,7 @@ fn Trades.new(chain: Chain, tick: TickSize) -> Trades {
     by_market,
     links: proof_only(chain.links),
     rows: proof_only([]),
+    skipped: proof_only([]),
   }
 }
 
@@ -106,12 +123,12 @@ pub fn Trades.fills_for(self, market: Market) -> [Fill] {
   @by_market[market]
 }
 
-// Every row is checked, even one that no month settles from. A month that isn't in the chain is
+// A trade is checked even if no month settles from it. A month that isn't in the chain is
 // refused, since a mistyped one would otherwise drop its trade from a price that can't be changed.
 fn Trades.add(edit self, trade: Trade, line: Int) fails Problem {
   claim succeeds == is_valid(trade, @links, @tick)
   claim @rows == if succeeds { old @rows + [trade] } else { old @rows }
-  claim @links == old @links and @tick == old @tick
+  claim @links == old @links and @tick == old @tick and @skipped == old @skipped
 
   Trade { month, against, price, quantity } = trade
   if not @months.has(month) { fail problem_at(line, "{month} isn't in the chain") }
@@ -124,9 +141,7 @@ fn Trades.add(edit self, trade: Trade, line: Int) fails Problem {
     else fail problem_at(line, "the price isn't a whole number of ticks")
 
   // This is most likely a spread whose second month was left out.
-  if against is none and ticks <= 0 {
-    fail problem_at(line, "a trade with no against needs a price above zero")
-  }
+  if against is none and ticks <= 0 { fail problem_at(line, needs_price) }
 
   if against is some(leg)
       and edit @by_market.get(Market { month: leg, anchor: month }) is some(fills) {
@@ -147,6 +162,23 @@ spec fn is_valid(trade: Trade, links: [Link], tick: TickSize) -> Bool {
     and (trade.against is not none or trade.price > 0)
 }
 
+// A trade with no `against` at zero or below is never dropped without a word, even outside the
+// window. The price is read as a float, since one that's skipped needn't fit in a Price.
+fn check_skipped(row: csv.Reader) fails Problem {
+  (some(against), some(price)) =
+    (row.get("against"), row.get("price")) else panic("the header has been checked")
+
+  if against.is_blank() and price.trim().to_float() is some(number) and number <= 0 {
+    fail problem_at(row.line, needs_price)
+  }
+}
+
+// The day's volume is the whole file's, so that a cut shows wherever it falls.
+fn Trades.count_skipped(edit self, quantity: Quantity) {
+  @lots += quantity
+  @skipped = proof_only(@skipped + [quantity])
+}
+
 // Refuses a file that may have been cut short. A cut between rows lowers the total, but one inside
 // the last cell needn't, since that may be a price.
 fn Trades.check_whole(self, text: Str, lots: LotCount) fails Problem {
@@ -161,26 +193,48 @@ fn Trades.check_whole(self, text: Str, lots: LotCount) fails Problem {
   }
 }
 
-// `lots` is the day's volume, if the clerk gave it.
-pub fn read(text: Str, chain: Chain, tick: TickSize, lots: LotCount? = none) -> Trades {
+// `lots` is the day's volume, and `window` has the trades to settle from, if the clerk gave them.
+pub fn read(
+  text: Str,
+  chain: Chain,
+  tick: TickSize,
+  lots: LotCount? = none,
+  window: Window? = none,
+) -> Trades {
   claim if succeeds { result.links == chain.links and result.tick == tick }
   claim if succeeds and lots is some(total) { text.ends_with("\n") and result.has_total(total) }
 
-  // No row that was parsed is dropped, changed or counted twice.
+  // No row that was read as a trade is dropped, changed or counted twice.
   claim if succeeds {
     csv.Reader.decode<Trade>.calls.map(call => call.result) == result.rows.map(trade => some(trade))
   }
 
+  var columns = csv.column_names<Trade>()
+  if window is not none { columns.append(csv.column_names<Stamp>()) }
+
   var trades = Trades.new(chain, tick)
-  input.each_row<Trade>(text, (trade, line) => trades.add(trade, line))
+  input.each_raw_row(text, columns, row => {
+    if window is some(closing) and not closing.has(input.decode<Stamp>(row).time) {
+      check_skipped(row)
+      if lots is not none { trades.count_skipped(input.decode<Volume>(row).quantity) }
+    } else {
+      trades.add(input.decode<Trade>(row), row.line)
+    }
+  })
+
   if lots is some(total) { trades.check_whole(text, total) }
   trades
 }
 
-// A file that has lost its last trades never has the whole file's total.
-pub proof fn lost_trades_lower_the_total(kept: [Trade], lost: [Trade]) {
-  require not lost.is_empty()
-  claim lots_in(kept) < lots_in(kept + lost)
+// A file that has lost its last trades, in the window or not, never has the whole file's total.
+pub proof fn lost_trades_lower_the_total(
+  kept: [Trade],
+  lost: [Trade],
+  kept_outside: [Quantity],
+  lost_outside: [Quantity],
+) {
+  require not lost.is_empty() or not lost_outside.is_empty()
+  claim lots_in(kept, kept_outside) < lots_in(kept + lost, kept_outside + lost_outside)
 }
 
 // No trade is counted toward two months, or toward both an anchor's spread and a backup's.

@@ -89,9 +89,93 @@ test "a damaged file is read or refused, with no panic" (position: u8, new_byte:
   _ = problem_in(rows.utf8_lossy())
 }
 
-type Column = month | against | price | quantity | comment
+const closing_window = Window.read("14:59:30-15:00:00") else panic("that's a window")
+
+fn read_timed(rows: Str, lots: LotCount? = none) -> Trades {
+  chain = chains.read("month,anchor\n2027-03,\n2027-06,2027-03\n")
+  read("time,month,against,price,quantity\n{rows}\n", chain, 0.25, lots, closing_window)
+}
+
+fn timed_problem_in(rows: Str, lots: LotCount? = none) -> Text {
+  _ = read_timed(rows, lots) catch e { return e.message }
+  "accepted"
+}
+
+test "only the trades in the window count, in any order" {
+  rows = """
+    15:00:00,2027-03,,1,1
+    14:59:59,2027-03,,2,2
+    09:00:00,2027-03,2027-06,3,3
+    14:59:30,2027-06,2027-03,4,4
+    """
+
+  trades = read_timed(rows)
+  expect trades.fills_for(in_march) == [Fill { ticks: 8, quantity: 2 }]
+  expect trades.fills_for(june_on_march) == [Fill { ticks: -16, quantity: 4 }]
+}
+
+test "a time may have spaces or quotes around it, and a blank row needs none" {
+  trades = read_timed(",,,,\n{each(" 14:59:30\t", "\"14:59:30\"")},2027-03,,1,1")
+  expect trades.fills_for(in_march) == [Fill { ticks: 4, quantity: 1 }]
+}
+
+test "an empty or malformed time is refused, ahead of its row's other mistakes" {
+  row = "{each("", " ", "9:30:00", "24:00:00")},{each("2027-03,,1,1", "2027-06,,1,1", "x,,0,0")}"
+  expect timed_problem_in("14:59:30,2027-03,,1,1\n{row}")
+    == "line 3: time must be HH:MM:SS, with up to nine decimal places"
+}
+
+test "a window needs a time column, even with no trades" {
+  chain = chains.read("month,anchor\n2027-03,\n")
+  expect read("month,against,price,quantity\n", chain, 0.25, window: closing_window) fails Problem {
+    message: "the header has no time column",
+  }
+}
+
+test "a mistake is refused as usual in the window, and skipped outside it" {
+  row = each(
+    "2027-04,,100,1",
+    "2027-03,2027-03,0,1",
+    "2027-03,,100.10,1",
+    "March,,100,1",
+    "2027-03,,,1",
+    "2027-03,,100,0",
+  )
+
+  expect problem_in(row) != "accepted" and timed_problem_in("14:59:30,{row}") == problem_in(row)
+  expect timed_problem_in("09:30:00,{row}") == "accepted"
+}
+
+test "a trade with no against at zero or below is refused outside the window too" {
+  price = each("0", "-0.00", "+0", "-.5", "-1.", "-1e2", " -0.10 ", "-9000000001", "-0.0000000001")
+  expect timed_problem_in("09:30:00,{each(march, june)},{each("", " ", "\"\"")},{price},1")
+    == "line 2: a trade with no against needs a price above zero"
+  expect timed_problem_in("09:30:00,2027-03,2027-06,{price},1") == "accepted"
+}
+
+test "a row outside the window still needs the header's number of cells" {
+  expect timed_problem_in("09:30:00,2027-03,,100")
+    == "line 2: a row has a different number of cells than the header"
+}
+
+test "the total is of the rows outside the window too, so each needs a quantity" {
+  rows = "14:59:30,2027-03,,1,2\n09:30:00,2027-04,,1.10,5"
+  expect timed_problem_in(rows, lots: 7) == "accepted"
+  expect timed_problem_in(rows, lots: 2) == "its quantities total 7 lots, not 2"
+  expect timed_problem_in("{rows}\n09:30:00,2027-03,,1,{each("0", "-1", "")}", lots: 7)
+    .starts_with("line 4: quantity ")
+}
+
+type Column = month | against | price | quantity | comment | time
 type SampleLots = Int where 1 <= it <= 120
-data SampleRow { is_spread: Bool, lots: SampleLots, is_quoted: Bool, has_blank_row: Bool }
+
+data SampleRow {
+  is_spread: Bool,
+  lots: SampleLots,
+  is_quoted: Bool,
+  has_blank_row: Bool,
+  is_in_window: Bool,
+}
 
 // A cut can leave a shorter number that still parses, or end at a comment's own line break.
 fn cell_for(row: SampleRow, column: Column) -> Text {
@@ -101,6 +185,7 @@ fn cell_for(row: SampleRow, column: Column) -> Text {
     :price => "4512.25"
     :quantity => "{row.lots}"
     :comment => if row.is_quoted { "late\nfill" } else { "late" }
+    :time => if row.is_in_window { "14:59:30.25" } else { "15:00:00.25" }
   }
 
   if row.is_quoted { "\"{text}\"" } else { text }
@@ -111,6 +196,7 @@ test "with the whole file's total, a copy that's cut anywhere in its trades is r
   last_column: Column,
   has_crlf: Bool,
 ) {
+  window = each(none, some(closing_window))
   columns = Column.all.filter(column => column != last_column) + [last_column]
   end = if has_crlf { "\r\n" } else { "\n" }
   var text = columns.map(column => column.name).join(",") + end, trades_end = 0
@@ -123,8 +209,9 @@ test "with the whole file's total, a copy that's cut anywhere in its trades is r
   chain = chains.read("month,anchor\n2027-03,\n2027-06,2027-03\n")
   lots = rows.sum(row => row.lots)
   for size in 0..trades_end {
-    expect read(text[..size], chain, 0.25, lots) fails Problem { .. }
+    expect read(text[..size], chain, 0.25, lots, window) fails Problem { .. }
   }
 
-  expect read(text, chain, 0.25, lots).by_market == read(text, chain, 0.25).by_market
+  expect read(text, chain, 0.25, lots, window).by_market
+    == read(text, chain, 0.25, none, window).by_market
 }

@@ -7,7 +7,7 @@ const seconds_per_day = 86_400
 pub data Time { nanos: Nanos }
 type Nanos = Int where 0 <= it < seconds_per_day * nanos_per_second  // since midnight
 
-Time is Shown, FromText {
+pub Time is Shown, FromText {
   misfit = "must be HH:MM:SS, with up to nine decimal places"
 
   fn text(self) -> Text {
@@ -40,7 +40,7 @@ fn parse_fraction(bytes: [u8]) -> Int? {
 
 pub data Window { start: Time, end: Time } where start.nanos < end.nanos
 
-Window is Shown, FromText {
+pub Window is Shown, FromText {
   misfit = "must be START-END, such as 14:59:30-15:00:00, with START before END"
 
   fn text(self) -> Text { "{@start}-{@end}" }
