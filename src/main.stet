@@ -1,5 +1,5 @@
 // settle --chain FILE --trades FILE --tick SIZE --board FOLDER [--workers N] [--lots N]
-//   [--previous FILE]
+//   [--previous FILE] [--window START-END]
 import cli
 import io
 import system
@@ -10,6 +10,7 @@ import ./prices { TickSize }
 import ./report
 import ./settlement { WorkerCount }
 import ./trades as trade_files { LotCount }
+import ./window { Window }
 
 // The board is read once, after a lock is taken, and is only ever saved with all that it had.
 claim before board_file.load(_, _) { io.lock returned _ and board_file.load never called }
@@ -29,9 +30,12 @@ data Options {
   workers: WorkerCount = 4,  // how many months to work on at once
   lots: LotCount?,           // the day's volume, to check that the trades file is whole
   previous: cli.File?,       // an earlier day's prices.csv, for spreads that didn't trade today
+  window: Window?,           // settle only from these times, by the trades' time column
 }
 
-Options is cli.Cli { tick as "--tick SIZE", board as "--board FOLDER" }
+Options is cli.Cli {
+  tick as "--tick SIZE", board as "--board FOLDER", window as "--window START-END"
+}
 
 // The ways that a run can stop. Each holds the message for the clerk.
 type Failure = bad_input(Text) | cut_short(Text)
@@ -55,7 +59,10 @@ fn run(options: Options) -> Bool {
 
   tick = options.tick
   chain = read_file(options.chain, text => chains.read(text))
-  trades = read_file(options.trades, text => trade_files.read(text, chain, tick, options.lots))
+  trades = read_file(
+    options.trades,
+    text => trade_files.read(text, chain, tick, options.lots, options.window),
+  )
   previous = options.previous.map(file => read_file(file, text => board_file.parse(text, tick)))
 
   folder = options.board.path()
