@@ -702,14 +702,21 @@ data SampleDay {
   anchors: List<Int?>,
   trades: List<SampleTrade>,
   backups: List<Int?> = [none, none, none, none],
-  previous: List<Int?>? = none,  // an earlier day's ticks
+  previous: List<Int?>? = none,     // an earlier day's ticks
+  times: List<SampleTime>? = none,  // each trade's, if the file has that column
+  window: SampleWindow? = none,
 }
 
 // The model is written from the words of SPEC.md and NOTES.md. This works out a month's own price,
 // or its spread's against `anchor`.
 fn model_mean(month: Int, anchor: Int?, day: SampleDay) -> Int? {
   var lots = List<Int>()
-  for trade in day.trades {
+  for i, trade in day.trades {
+    if (day.window, day.times) is (some(window), some(times))
+        and (times[i] < window.start or times[i] >= window.end) {
+      continue
+    }
+
     for _ in 0..trade.lots {
       if anchor is none and trade.month == month and trade.against is none {
         lots.push(trade.ticks)
@@ -852,14 +859,19 @@ fn run_day(day: SampleDay, gives_lots: Bool = false) -> CommandResult {
     chain.add("{month_cell(i + 1)},{month_cell(anchor)}{backup_cell}\n")
   }
 
-  var rows = copy trades_header
-  for SampleTrade { month, against, ticks, lots } in day.trades {
-    rows.add("{month_cell(month)},{month_cell(against)},{F64(ticks) / 4},{lots}\n")
+  var rows = Text(if day.times is none { trades_header } else { timed_header })
+  for i, SampleTrade { month, against, ticks, lots } in day.trades {
+    time_cell = if day.times is some(times) { ",{sample_times[times[i]]}" } else { "" }
+    rows.add("{month_cell(month)},{month_cell(against)},{F64(ticks) / 4},{lots}{time_cell}\n")
   }
 
   write_file("chain.csv", chain)
   write_file("trades.csv", rows)
-  option = if gives_lots { " --lots {day.trades.sum(trade => trade.lots)}" } else { "" }
+  var option = if gives_lots { " --lots {day.trades.sum(trade => trade.lots)}" } else { "" }
+  if day.window is some(window) {
+    option.add(" --window {sample_times[window.start]}-{sample_times[window.end]}")
+  }
+
   previous = day.previous else return run_command(command + option)
 
   var earlier_day = "month,price,ticks,anchor,spread_ticks,note\n"
@@ -989,6 +1001,38 @@ test "runs with backups and previous spreads match a simple model" (
     for (moved, thin, has_previous) in runs {
       months[moved - 1] = thin
       check_day(thin_day(front_price, months, has_previous))
+    }
+  })
+}
+
+// A time is a position in this list, whose spellings vary, and whose steps are as small as can be.
+const sample_times: List<Text> = [
+  "00:00:00",
+  "14:59:29.999999999",
+  "14:59:30.000",
+  "14:59:30.000000001",
+  "14:59:30.09",
+  "14:59:30.1",
+  "15:00:00",
+  "23:59:59.999999999",
+]
+
+type SampleTime = Int where 0 <= it <= 7
+data SampleWindow { start: SampleTime, end: SampleTime } where start < end
+
+test "runs with windows, or with none, match a simple model" (
+  anchor_choices: [u8; 4],
+  samples: [Sample; 12],
+  times: [SampleTime; 12],
+  runs: [(SampleWindow?, Bool); 3],
+) with scenarios {
+  with_tool(() => {
+    var day = sample_day(anchor_choices, samples)
+    day.times = copy times[..]
+    for (window, gives_lots) in runs {
+      day.window = window
+      day = correct_refused_trades(day)
+      check_day(day, gives_lots)
     }
   })
 }
