@@ -52,6 +52,9 @@ fn run(options: Options) -> Bool {
     if options.lots is some(lots) { trades.has_total(lots) }
   }
 
+  // The trades are read with the clerk's window, if any.
+  claim before trade_files.read(_, _, _, _, window) { window == options.window }
+
   // The workers get an earlier day's board just when the clerk named one.
   claim before settlement.run(_, _, _, previous, _, _) {
     (previous is none) == (options.previous is none)

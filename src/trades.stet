@@ -209,6 +209,34 @@ pub fn read(
     csv.Reader.decode<Trade>.calls.map(call => call.result) == result.rows.map(trade => some(trade))
   }
 
+  // With a window, a row is read as a trade only if its own time is inside, and each such row is.
+  claim before csv.Reader.decode<Trade>(row, _) {
+    if window is some(closing) {
+      last csv.Reader.decode<Stamp>(row, _) returned stamp and is_inside(stamp, closing)
+    }
+  }
+
+  claim if succeeds and window is some(closing) {
+    result.rows.size == csv.Reader.decode<Stamp>.calls.count(call => {
+      call.result is some(stamp) and is_inside(stamp, closing)
+    })
+  }
+
+  // With a total too, each other row's quantity is counted once.
+  claim if succeeds {
+    csv.Reader.decode<Volume>.calls.map(call => call.result)
+      == result.skipped.map(quantity => some(Volume { quantity }))
+  }
+
+  claim if succeeds and window is not none and lots is not none {
+    result.rows.size + result.skipped.size == csv.Reader.decode<Stamp>.calls.size
+  }
+
+  // With no window, no time is read and no row is skipped.
+  claim if window is none {
+    csv.Reader.decode<Stamp> never called and check_skipped never called
+  }
+
   var columns = csv.column_names<Trade>()
   if window is not none { columns.append(csv.column_names<Stamp>()) }
 
@@ -224,6 +252,10 @@ pub fn read(
 
   if lots is some(total) { trades.check_whole(text, total) }
   trades
+}
+
+spec fn is_inside(stamp: Stamp, window: Window) -> Bool {
+  stamp.time.nanos >= window.start.nanos and stamp.time.nanos < window.end.nanos
 }
 
 // A file that has lost its last trades, in the window or not, never has the whole file's total.
