@@ -59,6 +59,20 @@ It prints a line for each month, and members read day/prices.csv:
 A million trades in 240 months take about a second. Each save rewrites the whole board, so the time
 grows with the square of the number of months, and 6,000 take about 40 seconds.
 
+## Settling from the close
+With `--window 14:59:30-15:00:00`, the months settle only from the trades at or after the first time
+and before the second. The trades file then needs a `time` column, which is otherwise ignored.
+
+- A time is HH:MM:SS, from 00:00:00 to 23:59:59, and may go on with a point and one to nine digits.
+  There are no dates or time zones, so a window can't cross midnight. Every row needs a time, and
+  the rows may be in any order.
+- A source with no trades in the window counts as untraded, so a front month is refused and a
+  deferred one falls back. **Check the window first,** since a price from a fallback is final too.
+- A row outside the window is skipped, even if it has a mistake such as a month that isn't in the
+  chain. But one with no `against` and a price of zero or below still makes the file invalid.
+- `--lots` is still the whole day's volume, so with it, a skipped row needs a quantity too.
+- The board doesn't record the window. Run again with the same one, or prices may be disputed.
+
 ## When a spread didn't trade
 The chain may have a `backup` column, which is empty or gives a deferred month a second anchor, and
 `--previous FILE` names an earlier day's prices.csv. A deferred month takes the first of these that
@@ -91,7 +105,13 @@ that month, and the note for 3 or 4 is like `previous spread 2027-03/2027-06`.
 - The board refuses a price only if the month is already there, the month that it's derived from
   isn't, or the price is below one tick or too large.
 
-**The chain and the trades,** from the point where a row has been parsed:
+**The window:**
+- A time is accepted just when it has the form above, and is read exactly, to the nanosecond.
+- With `--window`, a row is read as a trade just when its own time is in the window, and then counts
+  like any other trade below. Without it, no time is read and no row is skipped.
+
+**The chain and the trades,** from the point where a row has been parsed. A skipped row isn't a
+trade here, except for `--lots`:
 - The chain has just the file's months, anchors and backups, with each month once and after its
   anchor and its backup. It's refused just when it's empty, repeats a month, gives a front month a
   backup, gives a month its anchor as its backup, or can't be put in such an order.
@@ -132,8 +152,11 @@ that month, and the note for 3 or 4 is like `previous spread 2027-03/2027-06`.
 
 ## What's only tested
 - Turning text into rows, and writing the board's file, the report and the exit code. Whole runs are
-  compared with a simple model, and so is a later run with other trades, anchors, backups and
-  previous prices. That covers the wording of refusals, and reading a row's source from its note.
+  compared with a simple model, and so is a later run with other trades, anchors, backups,
+  previous prices and windows. That covers the wording of refusals, and reading a row's source from
+  its note.
+- Splitting `--window` into its two times, needing a `time` column, and refusing a skipped row that
+  has no `against` and a price of zero or below.
 - That a whole file is accepted when its rows are sound, and settles the same with the right
   `--lots` as with none.
 - That with the whole file's total, a copy that's cut at any byte of its trades is refused, even
