@@ -95,11 +95,14 @@ that month, and the note for 3 or 4 is like `previous spread 2027-03/2027-06`.
 - The earlier board has to have today's tick size. Nothing checks which day or contract it's from.
 
 ## What's proved
-**The board,** as the program keeps it in memory, from which the file is written:
+These rules are about the rows that were parsed, and the board in memory. That no row of a file is
+missed, and that the board's file shows the right months and prices, is only tested.
+
+**The board:**
 - From any source, a derived price comes after the price that it's derived from, and is that price's
   ticks minus the spread's.
-- A month's row has that month and spread, and its note begins `previous spread` just when the price
-  came from one.
+- A month's row is given the right `ticks`, `anchor` and `spread_ticks`, and its note begins
+  `previous spread` just when the price came from one.
 - Every price is a whole number of ticks, and at least one.
 - No month is there twice, and publishing never changes or removes an earlier price.
 - The board refuses a price only if the month is already there, the month that it's derived from
@@ -107,11 +110,10 @@ that month, and the note for 3 or 4 is like `previous spread 2027-03/2027-06`.
 
 **The window:**
 - A time is accepted just when it has the form above, and is read exactly, to the nanosecond.
-- With `--window`, a row is read as a trade just when its own time is in the window, and then counts
-  like any other trade below. Without it, no time is read and no row is skipped.
+- With `--window`, a row counts as a trade just when its own time is in the window.
+- Without it, no time is read, and every row that's parsed counts as a trade.
 
-**The chain and the trades,** from the point where a row has been parsed. A skipped row isn't a
-trade here, except for `--lots`:
+**The chain and the trades.** A row outside the window isn't a trade here, except for `--lots`:
 - The chain has just the file's months, anchors and backups, with each month once and after its
   anchor and its backup. It's refused just when it's empty, repeats a month, gives a front month a
   backup, gives a month its anchor as its backup, or can't be put in such an order.
@@ -121,9 +123,9 @@ trade here, except for `--lots`:
 - A trade is refused just when it names a month outside the chain, is a spread of a month against
   itself, is between two ticks, or has no `against` and a price of zero or below. So every trade in
   a front month's average is at least one tick.
-- With `--lots`, no month is worked on unless the quantities of all the trades total exactly that,
-  which they can't if it's the whole file's total and the last trades are lost. That check refuses a
-  file just when it has another total, or doesn't end with a line break.
+- With `--lots`, no month is worked on unless the quantities total exactly that, so a file that has
+  lost its last trades can't meet the whole day's total. That check refuses a file just when it has
+  another total, or doesn't end with a line break.
 - Prices convert to and from ticks exactly. An average is the nearest tick to the weighted mean of
   its trades, and is within their range.
 
@@ -137,18 +139,23 @@ trade here, except for `--lots`:
   been told that the month which that source is against is settled.
 - If the month wasn't on the board when the run began, each earlier source has no spread, or is
   against a month that the worker was told is refused or disputed.
-- It agrees with a published price only if the source that the board names is still among the
-  month's, isn't passed over, and gives the same ticks. It disputes one only if that isn't so, or
-  the board answers with a month, source or ticks other than it asked for.
+- It agrees with a published price only if the source that the board names can still be taken, and
+  gives the same ticks. It disputes one only if that isn't so, or the board's answer doesn't match
+  what it asked for.
 - If it says that a source has no trades, no previous spread or too large a quantity, that's true.
   Any other reason for a refusal is the one that it was given, by the board or for the other month.
 
 **Saving,** as far as the call that writes the ledger and the board:
 - A run loads the board once, after taking a lock. Each row that's parsed, from the board or its
-  ledger, keeps its month, ticks and anchor. A file that can't be read is never taken for empty.
+  ledger, keeps its month, ticks and anchor.
+- Reading either file fails if it's there but can't be read. That the run then stops is only tested.
 - Every board that's saved starts with all that was loaded, even months that aren't in the chain,
   and the board's task never saves less than it has saved before. Nothing else writes a file.
 - The board's task doesn't answer that a price is published until a save that has it has succeeded.
+
+It isn't proved that the lock is still held at a save, or that the save goes to the folder that was
+loaded. **Don't move the board's folder, or repoint a link to it, during a run,** since the run can
+overwrite the prices of a board that takes its place (see REVIEWS.md).
 
 ## What's only tested
 - Turning text into rows, and writing the board's file, the report and the exit code. Whole runs are
