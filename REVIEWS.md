@@ -63,3 +63,59 @@ code 0.
 - **`--previous` from another day or contract** is used without a word.
 - **With the ledger removed and the board's last row cut off,** that month was published again, at
   105 after 101.
+
+## 2027-01-07, second review, at 8ba893f
+The code hasn't changed since the review above, so its two bugs stand. Tried on the built program:
+- 1,055 runs with one system call failing, or a signal sent at it, on new and part-filled boards.
+  The board was sound each time, and the next run finished it. Also a sync that took 65 s, writes
+  failing under 1 to 6,000 workers, few file descriptors, and a closed or full standard output.
+- 32,000 small trades files, most with a few characters added, dropped or cut off, against a
+  separate reader. Prices, exit codes and the lines of bad rows matched. The half that had no
+  `--window` gave the same output and board as a build from before that option.
+- Repeated and empty options, odd months and tick sizes, headers that nearly match, damaged
+  `--previous` files, slow pipes, odd folder names, and a folder replaced while a run awaits its
+  lock.
+- Twenty million trades in 4.2 GB (14 s), 16,384 columns (1 s), and 6,000 months from `--previous`
+  (28 s).
+
+I found one minor bug, which doesn't affect any price.
+
+### Bug
+**Minor: a board whose path ends in `/.` can't be used.** With README.md's chain and trades:
+
+    mkdir day
+    tmp/main --chain chain.csv --trades trades.csv --tick 0.25 --board day/.
+
+- Right: it publishes the three months in `day` and exits with 0, as it does for `day/`, `day/./`
+  and, from inside it, `.`. They all name the same folder. A script gives such a path if it passes
+  `"$root/$folder"` and the folder is `.`.
+- Seen: nothing is published, and it exits with 3, which invites running again, though that never
+  helps. The message doesn't name the path: `the board may be incomplete: "(an invalid path, such as
+  one with a name that's empty, . or .., or contains a slash)": the path or the operation is
+  invalid`. `./.` and `"$PWD/."` fail too.
+
+### For the owner to decide
+These aren't in the list above. Each of the first five was seen to fix a wrong price for good.
+- **`--trades` given twice uses only the last file,** with exit code 0. With 90 lots at 100 in the
+  first and 10 at 110 in the second, the month settled at 110, where both together give 101. The
+  other options that I repeated take the last value too. Neither README.md nor NOTES.md says so.
+- **A run that disputes the board still adds to it.** Monday's board had 2027-03 at 100, and lacked
+  a second front month. Tuesday's trades, run on it by mistake, disputed 2027-03 and published
+  Tuesday's 201 for the other month. The exit code is 1, but by then the price is final.
+- **A price that no member has seen can't be corrected.** A run with the wrong trades saved 110 to
+  the ledger, failed to save prices.csv and exited with 3, leaving members an empty board. A run
+  with the right trades then put 110 on the board, and reported it as disputed.
+- **Ditto marks in an extra column hide trades.** If two rows each have a lone `"` as their last
+  cell, CSV makes one cell of all that's between them. Trades at 100, 100 and 130 settled at 100 for
+  110, with exit code 0. `--lots` catches it.
+- **A `--previous` file that has lost its last rows can change the source.** It had lost the
+  anchor's row, so a month took the backup's previous spread, and settled at 102 for 111, with exit
+  code 0.
+- **Another contract's months join a board** with exit code 0, if the tick size is the same and they
+  have no month in common.
+- **Anyone who can open the folder can hold up the settlement,** and members have to read from it.
+  `flock -s day sleep 20` kept a run waiting for all 20 s. It says that it's waiting, but has no
+  limit.
+- **Making prices.csv private doesn't hide the prices.** After `chmod 600` and another run, the
+  ledger was still readable by all.
+- **A column added to prices.csv is erased without a word,** even by a run that publishes nothing.
