@@ -1,4 +1,5 @@
 // These tests run the real main on a simulated machine.
+import io
 import tasks
 import server/scenarios { CommandResult, run_command, start_command, write_file }
 
@@ -665,6 +666,37 @@ test "after a kill, a power cut or a bad disk, another run finishes the board" w
     expect run_command(command).exit_code == 0
     scenarios.power_loss()
     expect board_text() == full_board
+  })
+}
+
+// A folder's prices.csv and its ledger.
+fn files_in(folder: Str) -> List<Text?> {
+  ["prices.csv", "prices.ledger"].map(name => scenarios.read_file("{folder}/{name}"))
+}
+
+// Leaves a board in the folder tuesday, whose prices are all 100 above `full_board`'s.
+fn settle_tuesday() {
+  write_file("tuesday.csv", trades_text.replace(",451", ",461"))
+  tuesday = command.replace("day", "tuesday").replace("trades.csv", "tuesday.csv")
+  expect run_command(tuesday).exit_code == 0
+}
+
+test "a board that takes the folder's name during a run keeps its prices" with scenarios {
+  with_tool(() => {
+    settle_tuesday()
+    tuesday = files_in("tuesday")
+
+    scenarios.set_disk_fault(:slow(1s))
+    process = start_command(command)
+    scenarios.wait_for(1m, () => board_text() is some(text) and text.contains("2027-03"))
+    scenarios.main_host().run_function(() => {
+      io.rename("day", "old", durable: false)
+      io.rename("tuesday", "day", durable: false)
+    })
+
+    expect process.wait_for_exit(10m) == 0
+    expect files_in("day") == tuesday
+    expect files_in("old") == [full_board, full_board]
   })
 }
 
