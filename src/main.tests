@@ -1,5 +1,7 @@
 // These tests run the real main on a simulated machine.
+import file_details
 import io
+import sim
 import tasks
 import server/scenarios { CommandResult, run_command, start_command, write_file }
 
@@ -697,6 +699,74 @@ test "a board that takes the folder's name during a run keeps its prices" with s
     expect process.wait_for_exit(10m) == 0
     expect files_in("day") == tuesday
     expect files_in("old") == [full_board, full_board]
+  })
+}
+
+// The ways in which `--board` can come to lead somewhere else. A run begins on a/day, and the other
+// board is b/day. The last two columns say where each is afterward.
+table Move       | option: Str  | own: Str  | other: Str {
+  rename_folder  | "a/day"      | "old"     | "a/day"
+  rename_parent  | "a/day"      | "old/day" | "a/day"
+  repoint_link   | "link"       | "a/day"   | "b/day"
+  repoint_parent | "parent/day" | "a/day"   | "b/day"
+}
+
+fn make_move(move: Move) {
+  match move {
+    :rename_folder => {
+      io.rename("a/day", "old")
+      io.rename("b/day", "a/day")
+    }
+    :rename_parent => {
+      io.rename("a", "old")
+      io.rename("b", "a")
+    }
+    :repoint_link => {
+      io.remove("link")
+      file_details.make_symlink("b/day", "link")
+    }
+    :repoint_parent => {
+      io.remove("parent")
+      file_details.make_symlink("b", "parent")
+    }
+  }
+}
+
+test "whenever its path comes to lead elsewhere, a run stays with one board" with scenarios {
+  move = each(Move.all)
+  operation = each(1..=120)
+  own_board = full_board.lines()[..2].join("\n") + "\n"
+  other_board = own_board.replace("4512.50,18050", "4612.50,18450")
+
+  with_tool(() => {
+    for name in ["prices.csv", "prices.ledger"] {
+      write_file("a/day/{name}", own_board)
+      write_file("b/day/{name}", other_board)
+    }
+
+    scenarios.main_host().run_function(() => {
+      file_details.make_symlink("a/day", "link")
+      file_details.make_symlink("a", "parent")
+    })
+
+    (finished, moved) = sim.pause_at_file_operation(
+      operation,
+      1m,
+      () => run_command(command.replace("day", move.option)),
+      _ => scenarios.main_host().run_function(() => make_move(move)),
+    )
+
+    if operation == 120 { expect moved is none }  // So no operation was left out.
+    if moved is none { return }
+
+    // If the move came before the folder was opened, the run began on the other board.
+    expect files_in(move.other) == [other_board, other_board]
+    expect (finished.exit_code, files_in(move.own))
+      == if finished.stdout.contains("DISPUTED") {
+        (1, [own_board, own_board])
+      } else {
+        (0, [full_board, full_board])
+      }
   })
 }
 
