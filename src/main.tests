@@ -770,6 +770,20 @@ test "whenever its path comes to lead elsewhere, a run stays with one board" wit
   })
 }
 
+test "a board's path may end in /., whether or not its folder exists" with scenarios {
+  (path, folder) =
+    each(("day", "day/"), ("a/./b", "a/b/"), ("/here/day", "day/"), (".", ""), ("/here", ""))
+  ending = each("/.", "/./.", "//.")
+
+  with_tool(() => {
+    dotted = command.replace("day", path + ending)
+    expect run_command(dotted) == CommandResult { stdout: full_report }
+    expect scenarios.read_file("{folder}prices.csv") == full_board
+    expect run_command(each(dotted, command.replace("day", path)))
+      == CommandResult { stdout: full_report.replace("published", "already published") }
+  })
+}
+
 test "--workers sets how many months can share a save, and is 4 by default" with scenarios {
   (option, workers) = each(("--workers 1", 1), ("--workers 2", 2), ("", 4), ("--workers 6", 6))
   months = List.filled_by(24, n => "{2027 + n}-03")

@@ -25,3 +25,9 @@ month,price,ticks,anchor,spread_ticks,note
 2027-03,100.00,400,,,own trades
 2027-06,101.25,405,2027-03,-5,spread 2027-03/2027-06
 END
+
+# The limits in package.stet have to follow a path that ends in /. too, even to a new folder.
+for board in new/. ./. "$PWD/full/."; do
+  "$PROGRAM" --chain chain.csv --trades trades.csv --tick 0.25 --board "$board" > out
+  cmp day/prices.csv "$board/prices.csv"
+done
