@@ -21,6 +21,12 @@ claim before board_file.save(_, saved) {
 
 claim never uses files except [files.read, io.make_folders, io.lock, board_file.save]
 
+// A path can come to lead to another board. So nothing is locked or saved by its path, and the
+// board is read from and saved in the open folder that was locked.
+claim never uses files except [files.read, io.Folder.open_or_create, io.Folder.lock, io.Folder.save]
+claim before io.Folder.save(folder, _, _, _, _) { io.Folder.lock(folder, _, _) returned _ }
+claim before io.Folder.read(folder, _, _) { io.Folder.lock(folder, _, _) returned _ }
+
 // Settles each month of a futures contract, and publishes the prices on a board.
 data Options {
   chain: cli.File,           // CSV with the columns month and anchor, and optionally backup
