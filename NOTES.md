@@ -30,6 +30,8 @@
 12. A trade outside `--window` never counts toward a price, and one inside it counts just as it
     would with no window.
 13. Without `--window`, no trade is skipped, and a `time` column is ignored, whatever it holds.
+14. A run never changes a price on any board, even if a folder is renamed or a link repointed while
+    it works.
 
 ## Other rules
 - A month is written as 2027-03, and has at most one anchor and one backup.
@@ -89,6 +91,9 @@
   Its other sources aren't looked at, even better ones. Reaching the same price only from another
   source is a dispute, since the board's note would be wrong.
 - Runs on one board take turns: a second waits until the first has finished with it.
+- A run's board is the folder that `--board` leads to once the inputs have been read, before any wait
+  for its turn. It finishes that board wherever it's moved, or exits with 3 if it's been removed.
+- `--board` may be a link to a folder, and may end in `/.`. Neither of the board's files may be a link.
 - A price is fixed once it's in the ledger, even if the run stops before members see it.
 - A board is invalid if it contradicts its ledger, or if it's missing and the ledger has prices. A
   board with no ledger is taken as it is.

@@ -40,6 +40,7 @@ It prints a line for each month, and members read day/prices.csv:
 - Several trades make one price by their average, weighted by quantity, to the nearest tick.
 - Use one board folder for each contract and day. Running again keeps what's published and adds
   what's missing, so do that after a crash, or after adding a late spread to the trades.
+- A run stays with the folder that it began on, even if that's renamed or a link to it is repointed.
 - Each price goes into day/prices.ledger before members can see it. If a power cut or an edit takes
   the last rows off prices.csv, the next run puts them back. Don't edit either file.
 - `--workers N` sets how many months are worked on at once. It's 4 by default.
@@ -146,16 +147,15 @@ missed, and that the board's file shows the right months and prices, is only tes
   Any other reason for a refusal is the one that it was given, by the board or for the other month.
 
 **Saving,** as far as the call that writes the ledger and the board:
-- A run loads the board once, after taking a lock. Each row that's parsed, from the board or its
-  ledger, keeps its month, ticks and anchor.
+- A run loads the board once, from an open folder that it has locked, and saves only in that folder.
+  It never saves by a path, which a rename or a link could make lead to another board.
+- Each row that's parsed, from the board or its ledger, keeps its month, ticks and anchor.
 - Reading either file fails if it's there but can't be read. That the run then stops is only tested.
 - Every board that's saved starts with all that was loaded, even months that aren't in the chain,
   and the board's task never saves less than it has saved before. Nothing else writes a file.
 - The board's task doesn't answer that a price is published until a save that has it has succeeded.
 
-It isn't proved that the lock is still held at a save, or that the save goes to the folder that was
-loaded. **Don't move the board's folder, or repoint a link to it, during a run,** since the run can
-overwrite the prices of a board that takes its place (see REVIEWS.md).
+It isn't proved that the lock is still held at a save.
 
 ## What's only tested
 - Turning text into rows, and writing the board's file, the report and the exit code. Whole runs are
@@ -177,6 +177,8 @@ overwrite the prices of a board that takes its place (see REVIEWS.md).
 - That the file never shows a derived month before its anchor, at any step.
 - That a price which members have seen is never replaced, through kills, power cuts, failing disks
   and several runs at once. That rests on holding the lock, and on saving the ledger first.
+- That a run finishes its own board when that's moved at any step, and leaves alone one that takes
+  its place.
 
 Nothing checks that the averaging runs on several processor cores, since the simulated machine
 doesn't show it. That affects only the speed, and little, since reading the trades takes far longer.

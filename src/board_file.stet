@@ -23,11 +23,13 @@ const ledger_name = "prices.ledger"
 
 // Returns every price that members may have seen. A folder with neither file has an empty board.
 // The caller has to hold the folder's lock.
-pub fn load(folder: Path, tick: TickSize) -> Board {
+pub fn load(folder: io.Folder, tick: TickSize) -> Board {
   // Nothing that either file has is left out.
   claim if succeeds {
     every parse(_, _) returned found { found.entries.is_prefix_of(result.entries) }
   }
+
+  claim never uses files except [io.Folder.read]
 
   prices_file = read(folder, prices_name, tick)
   ledger = read(folder, ledger_name, tick) else Board.new(tick)
@@ -47,27 +49,27 @@ pub fn load(folder: Path, tick: TickSize) -> Board {
 }
 
 // Returns none if there's no such file.
-fn read(folder: Path, name: Str, tick: TickSize) -> Board? {
+fn read(folder: io.Folder, name: Str, tick: TickSize) -> Board? {
   // A file that's there is never taken for an empty board, which the next save would put over it.
   claim if succeeds {
     match result {
-      none => io.read failed io.Error { reason: :missing, .. }
+      none => io.Folder.read failed io.Error { reason: :missing, .. }
       some(board) => parse returned board
     }
   }
 
-  contents = io.read("{folder}/{name}") catch io.Error { reason: :missing, .. } { return none }
+  contents = folder.read(name) catch io.Error { reason: :missing, .. } { return none }
   text = contents.utf8() else fail Problem { message: "{name}: it isn't UTF-8 text" }
   parse(text, tick) catch problem { fail Problem { message: "{name}: {problem.message}" } }
 }
 
 // Files are replaced whole. Appending would be cheaper, but a member could then read half a line.
-pub fn save(folder: Path, board: Board) {
+pub fn save(folder: io.Folder, board: Board) {
   text = render(board)
 
   // A file can be read a moment before it's safe from a power cut, so the ledger has to come first.
-  io.save("{folder}/{ledger_name}", text)
-  io.save("{folder}/{prices_name}", text)
+  folder.save(ledger_name, text)
+  folder.save(prices_name, text)
 }
 
 pub fn note(quote: Quote) -> Text {

@@ -16,15 +16,15 @@ fn problem_in(rows: Str, tick: TickSize = 0.25) -> Problem? {
 
 test "a board is saved with its notes, and loaded again"
     with Fs, Disk, FileInfo, FileControl = FakeDisk.new() {
-  io.make_folders("day")
-  var board = load("day", 0.25)
+  folder = io.Folder.open_or_create("day")
+  var board = load(folder, 0.25)
   expect board.entries.is_empty()
 
   _ = board.publish(outright(march, 400))
   _ = board.publish(spread(march, june, -5))
-  save("day", board)
+  save(folder, board)
   expect io.read_text("day/prices.csv") == header + march_row + june_row
-  expect load("day", 0.25) == board
+  expect load(folder, 0.25) == board
 }
 
 test "a file that breaks the board's rules is refused" {

@@ -13,17 +13,23 @@ import ./trades as trade_files { LotCount }
 import ./window { Window }
 
 // The board is read once, after a lock is taken, and is only ever saved with all that it had.
-claim before board_file.load(_, _) { io.lock returned _ and board_file.load never called }
+claim before board_file.load(_, _) { io.Folder.lock returned _ and board_file.load never called }
 
 claim before board_file.save(_, saved) {
   any board_file.load(_, _) returned earlier { earlier.entries.is_prefix_of(saved.entries) }
 }
 
-claim never uses files except [files.read, io.make_folders, io.lock, board_file.save]
+claim never uses files except [
+  files.read,
+  io.Folder.open_or_create,
+  io.Folder.lock,
+  board_file.save,
+]
 
 // A path can come to lead to another board. So nothing is locked or saved by its path, and the
-// board is read from and saved in the open folder that was locked.
+// board is read from and saved in the one open folder that was locked.
 claim never uses files except [files.read, io.Folder.open_or_create, io.Folder.lock, io.Folder.save]
+claim before io.Folder.lock(_, _, _) { io.Folder.lock never called }
 claim before io.Folder.save(folder, _, _, _, _) { io.Folder.lock(folder, _, _) returned _ }
 claim before io.Folder.read(folder, _, _) { io.Folder.lock(folder, _, _) returned _ }
 
@@ -74,8 +80,8 @@ fn run(options: Options) -> Bool {
   )
   previous = options.previous.map(file => read_file(file, text => board_file.parse(text, tick)))
 
-  folder = options.board.path()
-  outcomes = settlement.run(folder, chain, trades, previous, tick, options.workers) catch e {
+  path = options.board.path()
+  outcomes = settlement.run(path, chain, trades, previous, tick, options.workers) catch e {
     fail match e {
       Problem(problem) => Failure.bad_input("{options.board.text()}/{problem.message}")
       else => Failure.cut_short("the board may be incomplete: {e}")

@@ -770,6 +770,24 @@ test "whenever its path comes to lead elsewhere, a run stays with one board" wit
   })
 }
 
+test "a run whose folder is removed exits with 3, and doesn't use the next one" with scenarios {
+  with_tool(() => {
+    settle_tuesday()
+    tuesday = files_in("tuesday")
+
+    scenarios.set_disk_fault(:slow(1s))
+    process = start_command(command)
+    scenarios.wait_for(1m, () => board_text() is some(text) and text.contains("2027-03"))
+    scenarios.main_host().run_function(() => {
+      io.remove_tree("day", durable: false)
+      io.rename("tuesday", "day", durable: false)
+    })
+
+    expect process.wait_for_exit(10m) == 3
+    expect files_in("day") == tuesday
+  })
+}
+
 test "a board's path may end in /., whether or not its folder exists" with scenarios {
   (path, folder) =
     each(("day", "day/"), ("a/./b", "a/b/"), ("/here/day", "day/"), (".", ""), ("/here", ""))

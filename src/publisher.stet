@@ -1,4 +1,5 @@
 // The one task that owns the board. It takes the workers' quotes in order of arrival.
+import io
 import server/mailbox
 import ./board { Board, Quote, Verdict }
 import ./board_file
@@ -10,7 +11,7 @@ pub fn publish(quote: Quote) -> Verdict { mailbox.call(Inbox, quote) }
 
 // Answers `publish` until the inbox is closed. A save that fails ends it, since nobody can then
 // tell which prices are final.
-pub fn serve(folder: Path, take board: Board) {
+pub fn serve(folder: io.Folder, take board: Board) {
   // A save only ever adds to the board that this began with, and to every earlier save.
   claim before board_file.save(_, saved) {
     board.entries.is_prefix_of(saved.entries) and every board_file.save(_, earlier) returned _ {

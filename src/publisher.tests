@@ -1,5 +1,4 @@
 import concurrency_check { Call, Timing }
-import io
 import system { FakeDisk }
 import tasks
 import time { YearMonth }
@@ -8,9 +7,9 @@ import ./samples { any_quote, june, march, outright, september, spread }
 with Inbox = mailbox.new(), Fs, Disk, FileInfo, FileControl = FakeDisk.new()
 
 fn while_serving<R: Owned>(work: concurrent fn() -> R) -> R {
-  io.make_folders("day")
+  folder = io.Folder.open_or_create("day")
   (_, answer) = tasks.all(
-    () => serve("day", Board.new(1)),
+    () => serve(folder, Board.new(1)),
     () => {
       outcome = work()
       Inbox.close()
@@ -21,8 +20,10 @@ fn while_serving<R: Owned>(work: concurrent fn() -> R) -> R {
   answer
 }
 
+fn saved_board() -> Board { board_file.load(io.Folder.open_to_read("day"), 1) }
+
 fn saved_prices() -> Map<YearMonth, Int> {
-  Map.of(board_file.load("day", 1).entries, entry => (entry.quote.month, Int(entry.ticks)))
+  Map.of(saved_board().entries, entry => (entry.quote.month, Int(entry.ticks)))
 }
 
 test "a price is in the file by the time that its worker hears" {
@@ -35,11 +36,11 @@ test "a price is in the file by the time that its worker hears" {
 }
 
 test "no worker hears of a price that couldn't be saved" {
-  io.make_folders("day")
+  folder = io.Folder.open_or_create("day")
   Fs.free_bytes = 0
   (failure, verdict) = tasks.all(
     () => {
-      serve("day", Board.new(1)) catch e { return some(e.reason) }
+      serve(folder, Board.new(1)) catch e { return some(e.reason) }
       none
     },
     () => some(publish(outright(march, 400))) catch _ { none },
@@ -91,6 +92,6 @@ test "publishes at the same time match some sequential order" (callers: [[Step; 
   // The file has just the prices that were called published, once each.
   published =
     calls.filter_map(call => if call.result is some(:published(entry)) { entry } else { none })
-  saved = board_file.load("day", 1).entries
+  saved = saved_board().entries
   expect saved.size == published.size and published.all(entry => saved.has(entry))
 }
