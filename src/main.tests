@@ -336,6 +336,48 @@ test "bad input exits with 2 and publishes nothing" with scenarios {
   })
 }
 
+test "a second trades file is refused, and not settled in place of the first" with scenarios {
+  with_tool(() => {
+    write_file("chain.csv", "month,anchor\n2027-03,\n")
+    write_file("am.csv", trades_header + "2027-03,,100,90\n")
+    write_file("pm.csv", trades_header + "2027-03,,110,10\n")
+    finished = run_command("--chain chain.csv --trades am.csv --trades pm.csv --tick 1 --board day")
+    expect finished.exit_code == 2 and finished.stdout == ""
+    expect finished.stderr.starts_with("settle: --trades was given twice")
+    expect board_text() is none
+
+    write_file("trades.csv", trades_header + "2027-03,,100,90\n2027-03,,110,10\n")
+    whole_day = "--chain chain.csv --trades trades.csv --tick 1 --board day"
+    expect run_command("{whole_day}/.").stdout == "2027-03 published at 101 from own trades\n"
+    expect run_command(whole_day).stdout == "2027-03 already published at 101 from own trades\n"
+  })
+}
+
+// The options are taken from the help, so one that's added later has to be tried here too.
+test "any option that's given twice is refused, even with the same value" with scenarios {
+  options = "{with_window} --workers 2 --lots 277 --previous previous.csv"
+  values = Map.of(options.words().list().chunks(2).list(), pair => (Text(pair[0]), Text(pair[1])))
+
+  with_tool(() => {
+    write_file("trades.csv", timed_trades)
+    write_file("previous.csv", previous_board)
+    help = run_command("--help").stdout
+    names = help.words().filter(word => word.starts_with("--") and word != "--help")
+    expect Set.of(names.map(name => Text(name))) == Set.of(values.keys())
+
+    for name, value in values {
+      for twice in ["{options} {name} {value}", "{name}={value} {options}"] {
+        finished = run_command(twice)
+        expect finished.exit_code == 2 and finished.stdout == ""
+        expect finished.stderr.starts_with("settle: {name} was given twice")
+        expect board_text() is none
+      }
+    }
+
+    expect run_command(options) == CommandResult { stdout: full_report }
+  })
+}
+
 test "a circle through a backup is refused" with scenarios {
   with_tool(() => {
     write_file(
