@@ -32,6 +32,7 @@
 13. Without `--window`, no trade is skipped, and a `time` column is ignored, whatever it holds.
 14. A run never changes a price on any board, even if a folder is renamed or a link repointed while
     it works.
+15. No value given for an option is dropped without a word.
 
 ## Other rules
 - A month is written as 2027-03, and has at most one anchor and one backup.
@@ -70,6 +71,7 @@
 - `--lots` is a whole number from 0 to 9223372036854775807. With it, the trades are invalid unless
   all their quantities, in or out of the window, total exactly that, and the file ends with a line
   break, even after a blank row. Without it, neither is checked.
+- An option that's given twice is invalid, even with the same value, and the message names it.
 - An invalid input leaves the board as it was and prints no report, even if every month is on it.
 - Several trades make one price by their average, weighted by quantity, over the window, or the
   whole trades file if there's none. It's rounded to the nearest tick, and a tie goes away from

@@ -43,6 +43,7 @@ It prints a line for each month, and members read day/prices.csv:
 - A run stays with the folder that it began on, even if that's renamed or a link to it is repointed.
 - Each price goes into day/prices.ledger before members can see it. If a power cut or an edit takes
   the last rows off prices.csv, the next run puts them back. Don't edit either file.
+- No option may be given twice, so put all the day's trades in one file.
 - `--workers N` sets how many months are worked on at once. It's 4 by default.
 - `--lots N` checks the trades file against the day's volume. The quantities of all its rows have to
   total N, counting each spread once and including trades that no month settles from, and it has to
@@ -162,6 +163,7 @@ It isn't proved that the lock is still held at a save.
   compared with a simple model, and so is a later run with other trades, anchors, backups,
   previous prices and windows. That covers the wording of refusals, and reading a row's source from
   its note.
+- That an option which is given twice is refused.
 - Splitting `--window` into its two times, needing a `time` column, and refusing a skipped row that
   has no `against` and a price of zero or below.
 - That a whole file is accepted when its rows are sound, and settles the same with the right

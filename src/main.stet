@@ -101,7 +101,7 @@ fn report_error(exit_code: u8, message: Str) -> u8 {
 }
 
 fn main() -> u8 {
-  options = cli.read<Options>("settle") catch e { return cli.report(e) }
+  options = cli.read<Options>("settle", reject_repeats: true) catch e { return cli.report(e) }
   is_all_settled = run(options) catch failure {
     return match failure {
       :bad_input(message) => report_error(2, message)
