@@ -378,6 +378,38 @@ test "any option that's given twice is refused, even with the same value" with s
   })
 }
 
+test "a misspelled backup column is refused, and not taken for an extra one" with scenarios {
+  name = each("Backup", "backups")
+  stdout = """
+    2027-03 published at 4520.00 from own trades
+    2027-06 published at 4526.75 from previous spread 2027-03/2027-06 at -6.75
+    2027-09 published at 4533.00 from spread 2027-03/2027-09 at -13.00
+
+    """
+
+  with_tool(() => {
+    write_file("trades.csv", trades_header + "2027-03,,4520,10\n2027-03,2027-09,-13,2\n")
+    write_file(
+      "previous.csv",
+      full_board.replace("4519.50,18078,2027-06,-1,", "4524.25,18097,2027-06,-20,"),
+    )
+    write_file(
+      "chain.csv",
+      "month,anchor,{name}\n2027-03,,\n2027-06,2027-03,\n2027-09,2027-06,2027-03\n",
+    )
+    expect run_command(with_previous)
+      == stopped(2, "chain.csv: the header has \"{name}\" but no backup column")
+    expect board_text() is none
+
+    write_file(
+      "chain.csv",
+      "month,anchor,backup,Backup reason\n2027-03,,,\n2027-06,2027-03,,\n"
+        + "2027-09,2027-06,2027-03,June is thin\n",
+    )
+    expect run_command(with_previous) == CommandResult { stdout }
+  })
+}
+
 test "a circle through a backup is refused" with scenarios {
   with_tool(() => {
     write_file(
