@@ -73,6 +73,59 @@ test "a malformed file is refused" {
   expect problem_in("2027-03\n") == "line 2: a row has a different number of cells than the header"
 }
 
+table Affix | text: Str {
+  nothing   | ""
+  up        | "up"
+  ups       | "ups"
+  month     | "up_month"
+  space     | " "
+  fall      | "fall"
+  accent    | "é"
+}
+
+// A column's name has the word back in some mix of capitals, unless one of its letters is left out.
+type LetterIndex = Int where 0 <= it <= 3
+data NearName { before: Affix, capitals: [Bool; 4], left_out: LetterIndex?, after: Affix }
+
+fn spell(name: NearName) -> Text {
+  var word = ""
+  for i, is_capital in name.capitals {
+    letters: Str = if is_capital { "BACK" } else { "back" }
+    if name.left_out != i { word.add(letters[i..i + 1]) }
+  }
+
+  "{name.before.text}{word}{name.after.text}"
+}
+
+type ColumnIndex = Int where 0 <= it <= 3
+
+test "backups under any name with back in it are either used or refused" (
+  near: NearName,
+  position: ColumnIndex,
+  has_backup_column: Bool,
+) {
+  name = spell(near)
+  var rows: List<List<Text>> = [
+    ["month", "anchor", if has_backup_column and name != "backup" { "backup" } else { "other" }],
+    ["2027-03", "", ""],
+    ["2027-06", "2027-03", ""],
+    ["2027-09", "2027-06", "2027-03"],
+  ]
+  cells: List<Text> = [name, "", "", "2027-03"]
+  for i, cell in cells { rows[i].insert(position, cell) }
+  lines = rows.map(row => row.join(","))
+  text = lines.join("\n")
+
+  if has_backup_column or name == "backup" {
+    expect read(text).links[2].backup == march
+  } else if near.left_out is none {
+    expect problem_in(lines[1..].join("\n"), lines[0])
+      == "the header has \"{name}\" but no backup column"
+  } else {
+    expect read(text).links[2].backup is none
+  }
+}
+
 type MonthNumber = Int where 1 <= it <= 5
 
 // `anchors[i]` is the anchor of month i + 1.
