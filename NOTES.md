@@ -39,6 +39,8 @@
 - A chain is invalid if it's empty, lists a month twice, names an anchor or a backup that it doesn't
   list, gives a front month a backup, gives a month its anchor as its backup, or has a circle of
   anchors and backups.
+- A chain with no `backup` column is invalid if another column's name contains `back`, in any mix of
+  capitals. The message names the first such column. `backup` may have spaces or tabs around it.
 - The report lists each month after its anchor and its backup.
 - `--previous` is invalid if it can't be read, or wouldn't be accepted as a board at today's tick
   size, even when no month needs it. It may have months that aren't in the chain. It's only read,
@@ -80,7 +82,8 @@
   minus the derived month, even when the derived month is the earlier one.
 - A deferred month's own trades, and spreads that don't join a month to its anchor or its backup,
   aren't used.
-- Rows that are alike count as separate trades. Blank rows and extra columns are ignored.
+- Rows that are alike count as separate trades. Blank rows are ignored, and so are extra columns,
+  apart from a misspelled `backup` as above.
 - A file is invalid if two of its columns have the same name.
 - A price or a tick size has at most nine decimal places, and is within nine billion of zero. A
   source's total quantity has to fit in 64 bits.

@@ -88,6 +88,9 @@ has a spread, and is against a month that isn't refused or disputed:
 The spread is subtracted from today's price of the month that it's against. The board's `anchor` has
 that month, and the note for 3 or 4 is like `previous spread 2027-03/2027-06`.
 
+- A chain with no `backup` column is invalid if another column's name contains `back`, in any
+  capitals, as `Backup` and `backups` do. **Other misspellings, such as `bakup`, aren't caught.**
+  That column is ignored as an extra one, so its months have no backups.
 - If that source fails, as with a price below one tick, the month is refused and no later one is
   tried. If none can be taken, the report says why for each.
 - A price from a fallback is as final as any other, so a late spread doesn't replace it. Give
@@ -117,8 +120,8 @@ missed, and that the board's file shows the right months and prices, is only tes
 
 **The chain and the trades.** A row outside the window isn't a trade here, except for `--lots`:
 - The chain has just the file's months, anchors and backups, with each month once and after its
-  anchor and its backup. It's refused just when it's empty, repeats a month, gives a front month a
-  backup, gives a month its anchor as its backup, or can't be put in such an order.
+  anchor and its backup. Its rows are refused just when there are none, or they repeat a month, give
+  a front month a backup, give a month its anchor as its backup, or can't be put in such an order.
 - A front month gets all its own trades. A deferred month gets all its spreads against its anchor,
   and apart from those, all against its backup, each priced as that month minus the deferred one.
   Neither gets any other trade, and no trade counts twice.
@@ -163,7 +166,7 @@ It isn't proved that the lock is still held at a save.
   compared with a simple model, and so is a later run with other trades, anchors, backups,
   previous prices and windows. That covers the wording of refusals, and reading a row's source from
   its note.
-- That an option which is given twice is refused.
+- Refusing an option that's given twice, and a chain with `back` in a name but no `backup` column.
 - Splitting `--window` into its two times, needing a `time` column, and refusing a skipped row that
   has no `against` and a price of zero or below.
 - That a whole file is accepted when its rows are sound, and settles the same with the right

@@ -54,9 +54,21 @@ pub fn read(text: Str) -> Chain {
       lines.push(line)
     },
     optional: ["backup"],
+    check_header: refuse_misspelled_backup,
   )
 
   put_in_order(links, lines)
+}
+
+// What `input.decode` drops from around a column's name.
+const name_padding = ascii_set(" \t")
+
+// Such a column would be ignored as an extra one, and its months would settle from later sources.
+fn refuse_misspelled_backup(names: [Text]) fails Problem {
+  if names.any(name => name.trim_chars(name_padding) == "backup") { return }
+  if names.first_where(name => name.lower_ascii().contains("back")) is some(name) {
+    fail Problem { message: "the header has \"{name}\" but no backup column" }
+  }
 }
 
 // `lines` has the line of each link in the file.

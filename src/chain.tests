@@ -73,6 +73,16 @@ test "a malformed file is refused" {
   expect problem_in("2027-03\n") == "line 2: a row has a different number of cells than the header"
 }
 
+test "the backup column's name may have spaces and tabs around it, but no other blank" {
+  rows = "2027-03,,\n2027-06,2027-03,\n2027-09,2027-06,2027-03\n"
+  padded = each(" backup", "backup ", "\t backup\t")
+  expect read("month,anchor,{padded}\n{rows}").links[2].backup == march
+
+  name = each("\u{a0}backup", "backup\u{c}", "backup\n")
+  expect problem_in(rows, "month,anchor,\"{name}\"")
+    == "the header has \"{name}\" but no backup column"
+}
+
 table Affix | text: Str {
   nothing   | ""
   up        | "up"
@@ -105,8 +115,9 @@ test "backups under any name with back in it are either used or refused" (
   has_backup_column: Bool,
 ) {
   name = spell(near)
+  is_backup = name.trim() == "backup"
   var rows: List<List<Text>> = [
-    ["month", "anchor", if has_backup_column and name != "backup" { "backup" } else { "other" }],
+    ["month", "anchor", if has_backup_column and not is_backup { "backup" } else { "other" }],
     ["2027-03", "", ""],
     ["2027-06", "2027-03", ""],
     ["2027-09", "2027-06", "2027-03"],
@@ -116,7 +127,7 @@ test "backups under any name with back in it are either used or refused" (
   lines = rows.map(row => row.join(","))
   text = lines.join("\n")
 
-  if has_backup_column or name == "backup" {
+  if has_backup_column or is_backup {
     expect read(text).links[2].backup == march
   } else if near.left_out is none {
     expect problem_in(lines[1..].join("\n"), lines[0])

@@ -9,15 +9,18 @@ pub fn problem_at(line: Int, message: Str) -> Problem {
 }
 
 // Passes each row after the header to `handle`, with the number of its line. The header may leave
-// out the columns in `optional`.
+// out the columns in `optional`. Its names go to `check_header` before any row is read.
 pub fn each_row<T: csv.Csv + Owned>(
   text: Str,
   handle: fn(T, Int) fails Problem,
   optional: [Str] = [],
+  check_header: fn([Text]) fails Problem = accept_header,
 ) fails Problem {
   columns = csv.column_names<T>().filter(name => not optional.has(name))
-  each_raw_row(text, columns, row => handle(decode<T>(row, optional), row.line))
+  each_raw_row(text, columns, row => handle(decode<T>(row, optional), row.line), check_header)
 }
+
+pub fn accept_header(_names: [Text]) {}
 
 // Reads the columns that `T` has, and no others.
 pub fn decode<T: csv.Csv + Owned>(row: csv.Reader, optional: [Str] = []) -> T {
@@ -29,6 +32,7 @@ pub fn each_raw_row(
   text: Str,
   columns: [Text],
   handle: fn(csv.Reader) fails Problem | csv.RecordError,
+  check_header: fn([Text]) fails Problem = accept_header,
 ) fails Problem {
   {
     tidied = empty_blank_rows(text)
@@ -37,6 +41,7 @@ pub fn each_raw_row(
       if not rows.names.has(name) { fail Problem { message: "the header has no {name} column" } }
     }
 
+    check_header(rows.names)
     while rows.next() { handle(rows) }
   } catch e {
     fail match e {
