@@ -105,6 +105,61 @@ test "a month whose row was cut off the board isn't published at another price" 
   })
 }
 
+test "another day's trades add nothing to a board whose front month they dispute" with scenarios {
+  settle = "{command.replace("0.25", "1")} --workers {each(1, 4)}"
+  chain = "month,anchor\n2027-03,\n2027-06,\n2027-09,\n2027-12,\n2028-03,2027-03\n2028-06,2027-09\n"
+  board = """
+    month,price,ticks,anchor,spread_ticks,note
+    2027-06,100,100,,,own trades
+    2027-09,103,103,,,own trades
+
+    """
+  tuesday = "2027-03,,201,1\n2027-06,,200,1\n2027-09,,103,1\n"
+    + "2027-03,2028-03,-9,1\n2027-09,2028-06,-8,1\n"
+  tuesday_report = """
+    2027-03 REFUSED: a front month is disputed
+    2027-06 DISPUTED: already published at 100 from own trades, which these inputs don't give
+    2027-09 already published at 103 from own trades
+    2027-12 REFUSED: it has no trades
+    2028-03 REFUSED: its anchor 2027-03 is refused or disputed
+    2028-06 REFUSED: a front month is disputed
+
+    """
+  monday = "2027-03,,98,1\n2027-06,,100,1\n2027-09,,103,1\n"
+    + "2027-03,2028-03,-6,1\n2027-09,2028-06,-5,1\n"
+  monday_report = """
+    2027-03 published at 98 from own trades
+    2027-06 already published at 100 from own trades
+    2027-09 already published at 103 from own trades
+    2027-12 REFUSED: it has no trades
+    2028-03 published at 104 from spread 2027-03/2028-03 at -6
+    2028-06 published at 108 from spread 2027-09/2028-06 at -5
+
+    """
+  late_report = "2027-03 already published at 98 from own trades\n"
+    + "2027-06 already published at 100 from own trades\n"
+    + "2027-09 already published at 103 from own trades\n"
+    + "2027-12 published at 106 from own trades\n"
+    + "2028-03 DISPUTED: already published at 104 from spread 2027-03/2028-03 at -6, "
+    + "which these inputs don't give\n"
+    + "2028-06 already published at 108 from spread 2027-09/2028-06 at -5\n"
+
+  with_tool(() => {
+    write_file("chain.csv", chain)
+    write_file("day/prices.csv", board)
+    write_file("trades.csv", trades_header + tuesday)
+    expect run_command(settle) == unsettled(tuesday_report)
+    expect files_in("day") == [board, board]
+
+    write_file("trades.csv", trades_header + monday)
+    expect run_command(settle) == unsettled(monday_report)
+
+    // A deferred month's dispute holds back no other.
+    write_file("trades.csv", trades_header + monday + "2027-03,2028-03,-8,1\n2027-12,,106,1\n")
+    expect run_command(settle) == unsettled(late_report)
+  })
+}
+
 const chain_with_backups = """
   month,anchor,backup
   2027-03,,
