@@ -1062,6 +1062,10 @@ fn model_outcome(month: Int, day: SampleDay, earlier: [Text]) -> ModelOutcome {
     }
 
     if shown is not none { continue }
+    if model_disputes_front_month(day, earlier) {
+      return ModelOutcome { words: "REFUSED: a front month is disputed" }
+    }
+
     if ticks < 1 {
       return ModelOutcome { words: "REFUSED: its price would be below one tick" }
     }
@@ -1073,6 +1077,14 @@ fn model_outcome(month: Int, day: SampleDay, earlier: [Text]) -> ModelOutcome {
   ModelOutcome {
     words: "DISPUTED: already published {in_words(row)}, which these inputs don't give",
   }
+}
+
+fn model_disputes_front_month(day: SampleDay, earlier: [Text]) -> Bool {
+  [1, 2, 3, 4].any(month => {
+    day.anchors[month - 1] is none
+      and earlier.any(line => line.starts_with(month_cell(month)))
+      and model_outcome(month, day, earlier).words.starts_with("DISPUTED")
+  })
 }
 
 fn in_words(row: Str) -> Text {

@@ -204,6 +204,52 @@ test "of three runs at once, just one publishes each month" {
   }
 }
 
+// Whether a month trades on each of two days, and at what price or spread.
+type FewTicks = Int where 1 <= it <= 2
+data TwoDays { anchor_choice: u8, row_key: u8, ticks: [FewTicks?; 2] }
+type FewWorkers = Int where 1 <= it <= 5
+
+// About half the months are front months. Each other is anchored on an earlier one.
+fn anchor_cell(months: [TwoDays], i: Int) -> Text {
+  choice = Int(months[i].anchor_choice) % (2 * i + 1)
+  if choice < i { "2027-0{choice + 1}" } else { "" }
+}
+
+fn run_day(months: [TwoDays], day: Int, workers: WorkerCount) -> Map<YearMonth, Outcome> {
+  var links = "month,anchor\n", rows = ""
+  for i in List.filled_by(months.size, i => i).sorted_by(i => months[i].row_key) {
+    links.add("2027-0{i + 1},{anchor_cell(months, i)}\n")
+    ticks = months[i].ticks[day] else continue
+    rows.add("2027-0{i + 1},{anchor_cell(months, i)},{ticks},1\n")
+  }
+
+  run_with(rows, workers, links)
+}
+
+test "a run that disputes a front month fixes no new price, whatever the order or the workers" (
+  months: [TwoDays; 5],
+  workers: FewWorkers,
+) {
+  _ = run_day(months, 0, workers)
+  first_ledger = Fs.files["day/prices.ledger"]
+  first_rows = visible_rows()
+
+  outcomes = simulate(only: [], () => run_day(months, 1, workers))
+  disputes_front_month = outcomes.any((month, outcome) => {
+    outcome is :disputed(_) and anchor_cell(months, month.month - 1) == ""
+  })
+
+  if disputes_front_month {
+    expect Fs.files["day/prices.ledger"] == first_ledger and visible_rows() == first_rows
+    expect outcomes.all((_, outcome) => outcome is not :published(_))
+  } else {
+    // Every month that traded, and whose anchor is settled, is on the board.
+    expect outcomes.all((_, outcome) => {
+      outcome is not :refused(_) or outcome is :refused(:passed_over(_))
+    })
+  }
+}
+
 // Each of the four sources settles one month here. September's backup is final before its anchor
 // is, and the others can't tell their source until they know that April is refused.
 const fallback_chain = """
