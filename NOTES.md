@@ -17,7 +17,8 @@
 5. Each month is published at most once. Once a member could have seen its price, that never
    changes, even after a crash, a second run or two runs at once. A power cut can take the newest
    prices off the board, but only until the next run.
-6. Every month that can be settled is, and the clerk is told why any other wasn't.
+6. Every month that can be settled is, except under rule 16, and the clerk is told why any other
+   wasn't.
 7. A trade with no `against` at zero or below never counts toward a price, and is never dropped
    without a word.
 8. If `--lots` gives the whole file's total, a copy that was cut off anywhere before the end of its
@@ -33,6 +34,8 @@
 14. A run never changes a price on any board, even if a folder is renamed or a link repointed while
     it works.
 15. No value given for an option is dropped without a word.
+16. A run that disputes a front month fixes no new price, whatever the chain's order or the number
+    of workers.
 
 ## Other rules
 - A month is written as 2027-03, and has at most one anchor and one backup.
@@ -56,7 +59,7 @@
   disputed too, it's passed over if the month has another source. If it hasn't, the month is refused
   for its quantity.
 - If every source is passed over, the refusal gives their reasons in order, without repeats, joined
-  by `; `. The other months are still published.
+  by `; `. That doesn't stop the other months.
 - The trades are invalid if any that isn't skipped is between two ticks, names a month that isn't in
   the chain, is a spread of a month against itself, or has a quantity below 1.
 - A row with no `against` and a price of zero or below is reported for that only if it has no other
@@ -91,6 +94,12 @@
   with several workers. Prices have as many decimal places as the tick size.
 - A published price stands, and can't be corrected. A run that disagrees with it reports it as
   disputed, and derives nothing new from it, since the clerk may have mixed up two days.
+- For rule 16, a front month is one with no anchor in this run's chain, whatever fixed it on the
+  board. If only deferred months are disputed, the others settle as usual.
+- In a run that disputes a front month, a month that isn't on the board is refused with `a front
+  month is disputed`, even if its price or quantity would have refused it. But it keeps its usual
+  reasons if it has no trades, or every source is passed over. Months on the board are judged as
+  usual, and prices that only the ledger has are still put back, since they're already fixed.
 - A later run agrees with a published month just when the source that the board names (which month,
   and traded or previous) is still among its sources, isn't passed over, and gives the same ticks.
   Its other sources aren't looked at, even better ones. Reaching the same price only from another

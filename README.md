@@ -40,6 +40,9 @@ It prints a line for each month, and members read day/prices.csv:
 - Several trades make one price by their average, weighted by quantity, to the nearest tick.
 - Use one board folder for each contract and day. Running again keeps what's published and adds
   what's missing, so do that after a crash, or after adding a late spread to the trades.
+- A run that disputes a front month publishes nothing new, since its trades may be another day's. A
+  front month on the board is disputed if these trades give it another price, or none. **The wrong
+  day's trades aren't caught if they dispute no front month,** as on an empty board.
 - A run stays with the folder that it began on, even if that's renamed or a link to it is repointed.
 - Each price goes into day/prices.ledger before members can see it. If a power cut or an edit takes
   the last rows off prices.csv, the next run puts them back. Don't edit either file.
@@ -142,13 +145,16 @@ missed, and that the board's file shows the right months and prices, is only tes
   earlier board, and exists just when both are there.
 - A worker asks the board at most once for a month, with what one source gave, and only after it has
   been told that the month which that source is against is settled.
+- It asks for a month that wasn't on the board when the run began only if every front month of the
+  chain that was there is at the average of its own trades in this run.
 - If the month wasn't on the board when the run began, each earlier source has no spread, or is
   against a month that the worker was told is refused or disputed.
 - It agrees with a published price only if the source that the board names can still be taken, and
   gives the same ticks. It disputes one only if that isn't so, or the board's answer doesn't match
   what it asked for.
 - If it says that a source has no trades, no previous spread or too large a quantity, that's true.
-  Any other reason for a refusal is the one that it was given, by the board or for the other month.
+  Any other reason for a refusal is one that it was given: by the board, for the other month, or
+  that a front month is disputed.
 
 **Saving,** as far as the call that writes the ledger and the board:
 - A run loads the board once, from an open folder that it has locked, and saves only in that folder.
@@ -176,7 +182,9 @@ It isn't proved that the lock is still held at a save.
 - That the parts above are joined up: the workers get this run's chain, trades and earlier board,
   each hears the answer to its own request, and each is told another month's true outcome.
 - That the same inputs give the same prices with any number of workers, and after a crash.
-- That the workers finish, and settle every month that can be settled.
+- That the workers finish, and settle every month that can be settled unless a front month is
+  disputed.
+- That new prices are held back just when the report shows a front month as disputed.
 - That as many months are worked on at once as `--workers` says, and that their publishes match some
   sequential order.
 - That the file never shows a derived month before its anchor, at any step.

@@ -160,6 +160,38 @@ test "another day's trades add nothing to a board whose front month they dispute
   })
 }
 
+test "a disputed front month is reported ahead of a new month's own fault" with scenarios {
+  rows = each(
+    "2027-03,2027-06,9000,1",         // below one tick
+    "2027-03,2027-06,-9000000000,1",  // too large to write
+    "2027-03,2027-06,1,1\n2027-03,2027-06,1,9223372036854775807",
+  )
+
+  // December has no trades, too many to count, or another price.
+  december = each("", "2027-12,,1,1\n2027-12,,1,9223372036854775807\n", "2027-12,,2,1\n")
+
+  with_tool(() => {
+    write_file("chain.csv", two_months + "2027-12,\n")
+    write_file("trades.csv", march_trades + "2027-12,,1,1\n")
+    _ = run_command(command)
+    before = files_in("day")
+
+    write_file("trades.csv", march_trades + december + rows)
+    expect run_command(command).stdout.lines()[2] == "2027-06 REFUSED: a front month is disputed"
+    expect files_in("day") == before
+  })
+}
+
+test "a run that disputes a front month still puts back what the ledger has fixed" with scenarios {
+  with_tool(() => {
+    _ = run_command(command)
+    write_file("day/prices.csv", full_board.lines()[..2].join("\n") + "\n")
+    write_file("trades.csv", trades_text.replace(",451", ",461"))
+    expect run_command(command).stdout.count("DISPUTED") == 3
+    expect board_text() == full_board
+  })
+}
+
 const chain_with_backups = """
   month,anchor,backup
   2027-03,,

@@ -29,6 +29,7 @@ fn describe(entry: Entry, tick: TickSize) -> Text {
 fn explain(reason: Reason, link: Link) -> Text {
   match reason {
     :passed_over(gaps) => Set.of(gaps).map(gap => explain_gap(gap, link)).join("; ")
+    :front_month_disputed => "a front month is disputed"
     :too_much_volume => "its total quantity is too large to count"
     :below_one_tick => "its price would be below one tick"
     :too_large => "its price would be too large to write"

@@ -4,13 +4,14 @@ import io
 import tasks
 import time { YearMonth }
 import server/mailbox
+import ./average
 import ./board { Board, Entry, Quote, Source }
 import ./board_file
 import ./chain { Chain, Link }
 import ./prices { TickSize }
 import ./publisher { Inbox }
 import ./sources { Offer }
-import ./trades { Trades }
+import ./trades { Market, Trades }
 
 pub type WorkerCount = Int where it >= 1
 
@@ -19,6 +20,7 @@ pub type Gap = no_price(Source) | unsettled(YearMonth)
 
 pub type Reason =
   | passed_over(List<Gap>)  // It has a gap for each of the month's sources, in order.
+  | front_month_disputed    // The trades may be another day's, so nothing new is published.
   | too_much_volume
   | below_one_tick
   | too_large
@@ -103,8 +105,19 @@ fn run_workers(
   earlier: Board,
   workers: WorkerCount,
 ) -> List<(Link, Outcome)> {
+  // A new price is only asked for if these trades give every front month that's on the board.
+  claim before publisher.publish(quote) {
+    earlier.find(quote.month) is not none or gives_front_months(trades, chain, earlier)
+  }
+
+  // This is known before any worker starts, so it doesn't matter which month is reached first.
+  is_front_disputed = chain.links.any(link => is_disputed_front_month(link, trades, earlier))
+
   with Agenda = Progress { chain } {
-    tasks.each_index(min(workers, chain.links.size), _ => work(trades, previous, earlier))
+    tasks.each_index(
+      min(workers, chain.links.size),
+      _ => work(trades, previous, earlier, is_front_disputed),
+    )
     Inbox.close()
 
     chain.links.map(link => {
@@ -113,30 +126,50 @@ fn run_workers(
   }
 }
 
-fn work(trades: Trades, previous: Board?, earlier: Board) {
+fn is_disputed_front_month(link: Link, trades: Trades, earlier: Board) -> Bool {
+  if link.anchor is not none { return false }
+  Entry { quote, .. } = earlier.find(link.month) else return false
+  published = Offer { source: quote.source, finding: :ticks(quote.ticks) }
+  not sources.offers_for(link, trades, none).has(published)
+}
+
+// Whether each of the chain's front months that's on the board is at the average of its own trades.
+spec fn gives_front_months(trades: Trades, chain: Chain, board: Board) -> Bool {
+  every link in chain.links {
+    if link.anchor is none and board.find(link.month) is some(entry) {
+      fills = trades.fills_for(Market { month: link.month, anchor: none })
+      entry.quote.source is :own_trades
+        and not fills.is_empty()
+        and average.is_average(entry.ticks, fills)
+    }
+  }
+}
+
+fn work(trades: Trades, previous: Board?, earlier: Board, is_front_disputed: Bool) {
   // Each month is settled from its own sources, and is given its own outcome.
-  claim before settle(month, offers, entry) {
+  claim before settle(month, offers, entry, was_told) {
     last Agenda.start_next returned some(link)
       and link.month == month
       and offers == sources.offers_for(link, trades, previous)
       and entry == earlier.find(month)
+      and was_told == is_front_disputed
   }
 
-  claim before Agenda.finish(month, outcome) { last settle(month, _, _) returned outcome }
+  claim before Agenda.finish(month, outcome) { last settle(month, _, _, _) returned outcome }
 
   while Agenda.start_next() is some(link) {
     // The trades are averaged on another core, which needn't wait for any anchor.
     offers = cores.compute(() => sources.offers_for(link, trades, previous)) else fail NoAnswer {}
-    outcome = settle(link.month, offers, earlier.find(link.month))
+    outcome = settle(link.month, offers, earlier.find(link.month), is_front_disputed)
     Agenda.finish(link.month, outcome)
   }
 }
 
-fn settle(month: YearMonth, offers: [Offer], earlier: Entry?) -> Outcome {
+fn settle(month: YearMonth, offers: [Offer], earlier: Entry?, is_front_disputed: Bool) -> Outcome {
   // The board is asked at most once: for the first source that can serve, or the one that it names.
   claim before publisher.publish(quote) {
     publisher.publish never called and match earlier {
-      none => is_first_choice(quote, month, offers)
+      none => not is_front_disputed and is_first_choice(quote, month, offers)
       some(entry) =>
         quote.month == month and quote.source == entry.quote.source and is_borne_out(quote, offers)
     }
@@ -153,7 +186,7 @@ fn settle(month: YearMonth, offers: [Offer], earlier: Entry?) -> Outcome {
         or any publisher.publish(quote) returned :refused(:already_published(entry)) {
           quote != entry.quote
         }
-      :refused(reason) => is_reason(reason, offers)
+      :refused(reason) => is_reason(reason, offers, is_front_disputed)
     }
   }
 
@@ -163,9 +196,13 @@ fn settle(month: YearMonth, offers: [Offer], earlier: Entry?) -> Outcome {
     none => copy offers
   }
 
+  is_held_back = is_front_disputed and earlier is none
   quote = choose_quote(month, eligible) catch Reason(reason) {
+    if is_held_back and reason is not :passed_over(_) { return :refused(:front_month_disputed) }
     return if earlier is some(entry) { :disputed(entry) } else { :refused(reason) }
   }
+
+  if is_held_back { return :refused(:front_month_disputed) }
 
   match publisher.publish(quote) {
     :published(entry) => :published(entry)
@@ -242,10 +279,12 @@ spec fn saw_anchor(offer: Offer, is_settled: Bool) -> Bool {
 }
 
 // Whether the reason that the clerk is given is true.
-spec fn is_reason(reason: Reason, offers: [Offer]) -> Bool {
+spec fn is_reason(reason: Reason, offers: [Offer], is_front_disputed: Bool) -> Bool {
   match reason {
     :passed_over(gaps) => gaps.size == offers.size
       and every i, gap in gaps { is_gap(gap, offers[i]) }
+    :front_month_disputed => is_front_disputed
+      and any offer in offers { offer.finding is not :nothing }
     :too_much_volume => any i, offer in offers {
       offer.finding is :too_much_volume and every j in 0..i { is_passed_over(offers[j]) }
     }
