@@ -1,11 +1,7 @@
 # Notes
 
 ## Open questions
-- **Should a row outside `--window` be checked?** The ticket says that it's skipped, so a mistake in
-  it, such as a month that isn't in the chain or a price between two ticks, no longer makes the file
-  invalid. But skipping it altogether would break rules 7 to 9, which the ticket doesn't name. So
-  today it's still refused if it has no `against` and a price of zero or below, and its quantity
-  still counts toward `--lots`, which stays the whole day's volume.
+None.
 
 ## Rules that must always hold
 1. From any source, a derived price never appears on the board before the price that it's derived
@@ -63,7 +59,7 @@
 - The trades are invalid if any that isn't skipped is between two ticks, names a month that isn't in
   the chain, is a spread of a month against itself, or has a quantity below 1.
 - A row with no `against` and a price of zero or below is reported for that only if it has no other
-  mistake that's checked.
+  mistake. But if a row outside the window has two mistakes, either may be reported.
 - A time is HH:MM:SS, with two digits in each part, from 00:00:00 to 23:59:59, and may go on with a
   point and one to nine digits. Spaces around it are dropped in a cell, but not in the option.
 - `--window START-END` is invalid unless it's two such times, with START before END. A trade is in
