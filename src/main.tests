@@ -914,17 +914,20 @@ test "whenever its path comes to lead elsewhere, a run stays with one board" wit
       operation,
       1m,
       () => run_command(command.replace("day", move.option)),
-      _ => scenarios.main_host().run_function(() => make_move(move)),
+      _ => scenarios.main_host().run_function(() => {
+        make_move(move)
+        io.remove("chain.csv")
+      }),
     )
 
     if operation == 120 { expect moved is none }  // So no operation was left out.
     if moved is none { return }
 
-    // If the move came before the folder was opened, the run began on the other board.
+    // The chain went with the move, so a run that has read it had begun before that.
     expect files_in(move.other) == [other_board, other_board]
     expect (finished.exit_code, files_in(move.own))
-      == if finished.stdout.contains("DISPUTED") {
-        (1, [own_board, own_board])
+      == if finished.stderr.starts_with("settle: chain.csv: ") {
+        (2, [own_board, own_board])
       } else {
         (0, [full_board, full_board])
       }

@@ -41,3 +41,13 @@ check_move day 'mv day old' old
 mkdir first second
 ln -s first today
 check_move today 'ln -sfn second today' first
+
+# Here the link is repointed to an empty board while the run is still waiting for its trades.
+mkdir early empty
+ln -sfn early today
+mkfifo slow.csv
+settle slow today &
+{ ln -sfn empty today; cat monday.csv; } > slow.csv
+wait "$!"
+diff -qr monday.expected early
+rmdir empty
