@@ -101,9 +101,10 @@ None.
   Its other sources aren't looked at, even better ones. Reaching the same price only from another
   source is a dispute, since the board's note would be wrong.
 - Runs on one board take turns: a second waits until the first has finished with it.
-- A run's board is the folder that `--board` leads to once the inputs have been read, before any wait
-  for its turn. It finishes that board wherever it's moved, or exits with 3 if it's been removed.
-- `--board` may be a link to a folder, and may end in `/.`. Neither of the board's files may be a link.
+- A run's board is the folder that `--board` leads to when the run starts. If there's none, it's the
+  one that's there, or is made, once the inputs have been checked. The run finishes that board
+  wherever it's moved, or exits with 3 if it's been removed.
+- `--board` may be a link to a folder, and may end in `/.`. Its two files can't be links.
 - A price is fixed once it's in the ledger, even if the run stops before members see it.
 - A board is invalid if it contradicts its ledger, or if it's missing and the ledger has prices. A
   board with no ledger is taken as it is.

@@ -44,6 +44,7 @@ It prints a line for each month, and members read day/prices.csv:
   front month on the board is disputed if these trades give it another price, or none. **The wrong
   day's trades aren't caught if they dispute no front month,** as on an empty board.
 - A run stays with the folder that it began on, even if that's renamed or a link to it is repointed.
+  A folder that doesn't exist yet is only made once the inputs have been read.
 - Each price goes into day/prices.ledger before members can see it. If a power cut or an edit takes
   the last rows off prices.csv, the next run puts them back. Don't edit either file.
 - No option may be given twice, so put all the day's trades in one file.

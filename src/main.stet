@@ -57,6 +57,11 @@ fn read_file<T: Owned>(file: cli.File, parse: fn(Str) -> T fails Problem) -> T {
   parse(text) catch problem { fail Failure.bad_input("{file.text()}: {problem.message}") }
 }
 
+// Unlike `open_to_edit`, this syncs the folder's name, which a run that was killed may not have.
+fn open_if_there(path: Path) -> io.Folder? {
+  if io.exists(path) { io.Folder.open_or_create(path) } else { none }
+}
+
 // Returns whether every month is settled. Every input is checked before anything is published.
 fn run(options: Options) -> Bool {
   // No month is worked on unless the trades have the total that the clerk gave.
@@ -72,6 +77,11 @@ fn run(options: Options) -> Bool {
     (previous is none) == (options.previous is none)
   }
 
+  // The run keeps to the folder that's there now, even if it's moved while the inputs are read.
+  // Making a new one, or reporting one that can't be opened, waits until they've been checked.
+  path = options.board.path()
+  existing = open_if_there(path) catch _ { none }
+
   tick = options.tick
   chain = read_file(options.chain, text => chains.read(text))
   trades = read_file(
@@ -80,8 +90,10 @@ fn run(options: Options) -> Bool {
   )
   previous = options.previous.map(file => read_file(file, text => board_file.parse(text, tick)))
 
-  path = options.board.path()
-  outcomes = settlement.run(path, chain, trades, previous, tick, options.workers) catch e {
+  outcomes = {
+    folder = existing else io.Folder.open_or_create(path)
+    settlement.run(folder, chain, trades, previous, tick, options.workers)
+  } catch e {
     fail match e {
       Problem(problem) => Failure.bad_input("{options.board.text()}/{problem.message}")
       else => Failure.cut_short("the board may be incomplete: {e}")

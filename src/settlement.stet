@@ -68,19 +68,17 @@ fn Progress.finish(edit self, month: YearMonth, outcome: Outcome) {
 
 fn Progress.outcome_of(self, month: YearMonth) -> Outcome? { @outcomes.get(month) }
 
-// Settles each month onto the board at `path`, and returns the outcomes in the chain's order.
+// Settles each month onto the board in `folder`, and returns the outcomes in the chain's order.
 // If this fails, the prices that it has published stay, and another run can finish the job.
 // `previous` is an earlier day's board, whose spreads are the last resort.
 pub fn run(
-  path: Path,
+  folder: io.Folder,
   chain: Chain,
   trades: Trades,
   previous: Board?,
   tick: TickSize,
   workers: WorkerCount,
 ) -> List<(Link, Outcome)> {
-  // The path is followed just once, so the run stays with this board even if it's moved.
-  folder = io.Folder.open_or_create(path)
   _lock = folder.lock()
   earlier = board_file.load(folder, tick)
 

@@ -30,7 +30,7 @@ fn run_with(
   chain = chains.read(links)
   trades = trade_files.read("month,against,price,quantity\n{rows}", chain, 1)
   Map.of(
-    run("day", chain, trades, previous, 1, workers),
+    run(io.Folder.open_or_create("day"), chain, trades, previous, 1, workers),
     ((link, outcome)) => (link.month, outcome),
   )
 }
