@@ -48,6 +48,8 @@ It prints a line for each month, and members read day/prices.csv:
 - Each price goes into day/prices.ledger before members can see it. If a power cut or an edit takes
   the last rows off prices.csv, the next run puts them back. Don't edit either file.
 - No option may be given twice, so put all the day's trades in one file.
+- **A lone `"` in an extra column of two rows hides the second row and every trade between them.**
+  Only `--lots` catches it.
 - `--workers N` sets how many months are worked on at once. It's 4 by default.
 - `--lots N` checks the trades file against the day's volume. The quantities of all its rows have to
   total N, counting each spread once and including trades that no month settles from, and it has to
