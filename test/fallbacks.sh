@@ -1,10 +1,11 @@
 #!/bin/sh
 # Settles 240 chained months from all four sources and a million trades, with any number of workers.
 set -eu
+. "$(dirname "$0")/helpers.sh"
 
 # Month n's anchor is n - 1 and its backup is n - 2. The sources take turns, and a month that trades
 # has later sources too. A month that needs source 4 has an anchor that the earlier board lacks.
-awk 'function month(n) { return sprintf("%d-%02d", 2027 + int(n / 12), n % 12 + 1) }
+awk_with_months '
 function trade(n, against, ticks) {
   for (i = 0; i < 2800; i++) {
     print month(against) "," month(n) "," ticks - 1 ",3" > "trades.csv"

@@ -1,8 +1,9 @@
 #!/bin/sh
 # Three real runs settle 240 chained months from a million trades at once, while a member reads.
 set -eu
+. "$(dirname "$0")/helpers.sh"
 
-awk 'function month(n) { return sprintf("%d-%02d", 2027 + int(n / 12), n % 12 + 1) }
+awk_with_months '
 BEGIN {
   print "month,anchor\n" month(0) "," > "chain.csv"
   print "month,price,ticks,anchor,spread_ticks,note\n" month(0) ",100.00,400,,,own trades" > "expected"

@@ -1,9 +1,10 @@
 #!/bin/sh
 # Pauses a real run while it's publishing, and gives its board's name to another day's board.
 set -eu
+. "$(dirname "$0")/helpers.sh"
 
 # There are enough months for the pause to come well before the run's end.
-awk 'function month(n) { return sprintf("%d-%02d", 2027 + int(n / 12), n % 12 + 1) }
+awk_with_months '
 BEGIN {
   print "month,anchor\n" month(0) "," > "chain.csv"
   print "month,against,price,quantity\n" month(0) ",,100,1" > "monday.csv"

@@ -2,9 +2,10 @@
 # Settles 240 chained months from a window on a million trades, and compares that with the file as
 # a clerk would cut it down by hand.
 set -eu
+. "$(dirname "$0")/helpers.sh"
 
 # The rows jump about the day, and prices rise with the time, so the window makes a difference.
-awk 'function month(n) { return sprintf("%d-%02d", 2027 + int(n / 12), n % 12 + 1) }
+awk_with_months '
 BEGIN {
   print "month,anchor\n" month(0) "," > "chain.csv"
   for (n = 1; n < 240; n++) print month(n) "," month(n - 1) > "chain.csv"
