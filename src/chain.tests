@@ -1,4 +1,4 @@
-import ./samples { december, june, march, september }
+import ./samples { december, june, march, month_cell, september }
 
 const with_backups = "month,anchor,backup"
 
@@ -145,7 +145,7 @@ test "a chain is accepted just when every month leads to a front month" (
 ) {
   var text = "month,anchor\n", has_circle = false
   for i, anchor in anchors {
-    text.add("2027-0{i + 1},{anchor.map(number => "2027-0{number}") else ""}\n")
+    text.add("{month_cell(i + 1)},{month_cell(anchor)}\n")
     var at = anchor
     for _ in 0..5 {
       if at is some(number) { at = anchors[number - 1] }
@@ -179,8 +179,7 @@ test "every chain of three months is accepted just when its backups are sound an
     needs = [pairs[n % 16], pairs[n / 16 % 16], pairs[n / 256]]
     var text = "{with_backups}\n", is_sound = true
     for i, (anchor, backup) in needs {
-      cells = [some(i + 1), anchor, backup].map(cell => cell.map(month => "2027-0{month}") else "")
-      text.add(cells.join(",") + "\n")
+      text.add("{month_cell(i + 1)},{month_cell(anchor)},{month_cell(backup)}\n")
       if backup is not none and (anchor is none or backup == anchor) { is_sound = false }
       if not paths_end(i + 1, needs, 3) { is_sound = false }
     }

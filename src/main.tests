@@ -4,6 +4,7 @@ import io
 import sim
 import tasks
 import server/scenarios { CommandResult, run_command, start_command, write_file }
+import ./samples { month_cell }
 
 const command = "--chain chain.csv --trades trades.csv --tick 0.25 --board day"
 const chain_text = "month,anchor\n2027-03,\n2027-06,2027-03\n2027-09,2027-06\n"
@@ -968,7 +969,7 @@ test "a board's path may end in /., whether or not its folder exists" with scena
 
 test "--workers sets how many months can share a save, and is 4 by default" with scenarios {
   (option, workers) = each(("--workers 1", 1), ("--workers 2", 2), ("", 4), ("--workers 6", 6))
-  months = List.filled_by(24, n => "{2027 + n}-03")
+  months = List.filled_by(24, n => month_cell(n + 1))
 
   with_tool(() => {
     write_file("chain.csv", "month,anchor\n" + months.map(month => "{month},\n").join(""))
@@ -1129,10 +1130,6 @@ fn in_words(row: Str) -> Text {
 }
 
 fn price_cell(ticks: Int) -> Text { (F64(ticks) / 4).to_fixed(2) }
-
-fn month_cell(month: Int?) -> Text {
-  if month is some(number) { "2027-0{number}" } else { "" }
-}
 
 type Sample = (MonthNumber, Market, FewTicks, FewLots)
 

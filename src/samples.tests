@@ -8,6 +8,12 @@ pub const june = YearMonth { year: 2027, month: 6 }
 pub const september = YearMonth { year: 2027, month: 9 }
 pub const december = YearMonth { year: 2027, month: 12 }
 
+// Generated tests number their months from 1, which is 2027-01. No month makes an empty cell.
+pub fn month_cell(number: Int?) -> Text {
+  after_first = (number else return "") - 1
+  "{2027 + after_first / 12}-{(after_first % 12 + 1).zero_pad(2)}"
+}
+
 pub fn outright(month: YearMonth, ticks: Ticks) -> Quote {
   Quote { month, source: :own_trades, ticks }
 }

@@ -1,7 +1,7 @@
 import sim
 import system { FakeDisk }
 import ./chain as chains
-import ./samples { december, june, march, september }
+import ./samples { december, june, march, month_cell, september }
 import ./trades as trade_files
 
 with Fs, Disk, FileInfo, FileControl = FakeDisk.new()
@@ -210,17 +210,18 @@ data TwoDays { anchor_choice: u8, row_key: u8, ticks: [FewTicks?; 2] }
 type FewWorkers = Int where 1 <= it <= 5
 
 // About half the months are front months. Each other is anchored on an earlier one.
-fn anchor_cell(months: [TwoDays], i: Int) -> Text {
+fn anchor_of(months: [TwoDays], i: Int) -> Int? {
   choice = Int(months[i].anchor_choice) % (2 * i + 1)
-  if choice < i { "2027-0{choice + 1}" } else { "" }
+  if choice < i { choice + 1 } else { none }
 }
 
 fn run_day(months: [TwoDays], day: Int, workers: WorkerCount) -> Map<YearMonth, Outcome> {
   var links = "month,anchor\n", rows = ""
   for i in List.filled_by(months.size, i => i).sorted_by(i => months[i].row_key) {
-    links.add("2027-0{i + 1},{anchor_cell(months, i)}\n")
+    link = "{month_cell(i + 1)},{month_cell(anchor_of(months, i))}"
+    links.add("{link}\n")
     ticks = months[i].ticks[day] else continue
-    rows.add("2027-0{i + 1},{anchor_cell(months, i)},{ticks},1\n")
+    rows.add("{link},{ticks},1\n")
   }
 
   run_with(rows, workers, links)
@@ -236,7 +237,7 @@ test "a run that disputes a front month fixes no new price, whatever the order o
 
   outcomes = simulate(only: [], () => run_day(months, 1, workers))
   disputes_front_month = outcomes.any((month, outcome) => {
-    outcome is :disputed(_) and anchor_cell(months, month.month - 1) == ""
+    outcome is :disputed(_) and anchor_of(months, month.month - 1) is none
   })
 
   if disputes_front_month {
@@ -346,8 +347,8 @@ fn rounds_of_quotes(links: Str, rows: Str, workers: WorkerCount) -> List<List<In
 test "as many months are worked on at once as there are workers" {
   var links = "month,anchor\n", rows = ""
   for month in 1..=5 {
-    links.add("2027-0{month},\n")
-    rows.add("2027-0{month},,100,1\n")
+    links.add("{month_cell(month)},\n")
+    rows.add("{month_cell(month)},,100,1\n")
   }
 
   simulate(only: [], () => {
