@@ -1,13 +1,17 @@
 import ./chain as chains
 import ./samples { june, march, september }
 
-fn read_rows(rows: Str, lots: LotCount? = none) -> Trades {
+const closing_window = Window.read("14:59:30-15:00:00") else panic("that's a window")
+
+// With a window, each row begins with its time.
+fn read_rows(rows: Str, lots: LotCount? = none, window: Window? = none) -> Trades {
   chain = chains.read("month,anchor\n2027-03,\n2027-06,2027-03\n2027-09,2027-06\n")
-  read("month,against,price,quantity\n{rows}", chain, 0.25, lots)
+  time_column = if window is none { "" } else { "time," }
+  read("{time_column}month,against,price,quantity\n{rows}", chain, 0.25, lots, window)
 }
 
-fn problem_in(row: Str, lots: LotCount? = none) -> Text {
-  _ = read_rows(row, lots) catch e { return e.message }
+fn problem_in(rows: Str, lots: LotCount? = none, window: Window? = none) -> Text {
+  _ = read_rows(rows, lots, window) catch e { return e.message }
   "accepted"
 }
 
@@ -89,18 +93,6 @@ test "a damaged file is read or refused, with no panic" (position: u8, new_byte:
   _ = problem_in(rows.utf8_lossy())
 }
 
-const closing_window = Window.read("14:59:30-15:00:00") else panic("that's a window")
-
-fn read_timed(rows: Str, lots: LotCount? = none) -> Trades {
-  chain = chains.read("month,anchor\n2027-03,\n2027-06,2027-03\n")
-  read("time,month,against,price,quantity\n{rows}\n", chain, 0.25, lots, closing_window)
-}
-
-fn timed_problem_in(rows: Str, lots: LotCount? = none) -> Text {
-  _ = read_timed(rows, lots) catch e { return e.message }
-  "accepted"
-}
-
 test "only the trades in the window count, in any order" {
   rows = """
     15:00:00,2027-03,,1,1
@@ -109,19 +101,20 @@ test "only the trades in the window count, in any order" {
     14:59:30,2027-06,2027-03,4,4
     """
 
-  trades = read_timed(rows)
+  trades = read_rows(rows, window: closing_window)
   expect trades.fills_for(in_march) == [Fill { ticks: 8, quantity: 2 }]
   expect trades.fills_for(june_on_march) == [Fill { ticks: -16, quantity: 4 }]
 }
 
 test "a time may have spaces or quotes around it, and a blank row needs none" {
-  trades = read_timed(",,,,\n{each(" 14:59:30\t", "\"14:59:30\"")},2027-03,,1,1")
+  time = each(" 14:59:30\t", "\"14:59:30\"")
+  trades = read_rows(",,,,\n{time},2027-03,,1,1", window: closing_window)
   expect trades.fills_for(in_march) == [Fill { ticks: 4, quantity: 1 }]
 }
 
 test "an empty or malformed time is refused, ahead of its row's other mistakes" {
   row = "{each("", " ", "9:30:00", "24:00:00")},{each("2027-03,,1,1", "2027-06,,1,1", "x,,0,0")}"
-  expect timed_problem_in("14:59:30,2027-03,,1,1\n{row}")
+  expect problem_in("14:59:30,2027-03,,1,1\n{row}", window: closing_window)
     == "line 3: time must be HH:MM:SS, with up to nine decimal places"
 }
 
@@ -142,27 +135,31 @@ test "a mistake is refused as usual in the window, and skipped outside it" {
     "2027-03,,100,0",
   )
 
-  expect problem_in(row) != "accepted" and timed_problem_in("14:59:30,{row}") == problem_in(row)
-  expect timed_problem_in("09:30:00,{row}") == "accepted"
+  expect problem_in(row) != "accepted"
+  expect problem_in("14:59:30,{row}", window: closing_window) == problem_in(row)
+  expect problem_in("09:30:00,{row}", window: closing_window) == "accepted"
 }
 
 test "a trade with no against at zero or below is refused outside the window too" {
   price = each("0", "-0.00", "+0", "-.5", "-1.", "-1e2", " -0.10 ", "-9000000001", "-0.0000000001")
-  expect timed_problem_in("09:30:00,{each(march, june)},{each("", " ", "\"\"")},{price},1")
+  row = "09:30:00,{each(march, june)},{each("", " ", "\"\"")},{price},1"
+  expect problem_in(row, window: closing_window)
     == "line 2: a trade with no against needs a price above zero"
-  expect timed_problem_in("09:30:00,2027-03,2027-06,{price},1") == "accepted"
+  expect problem_in("09:30:00,2027-03,2027-06,{price},1", window: closing_window) == "accepted"
 }
 
 test "a row outside the window still needs the header's number of cells" {
-  expect timed_problem_in("09:30:00,2027-03,,100")
+  expect problem_in("09:30:00,2027-03,,100", window: closing_window)
     == "line 2: a row has a different number of cells than the header"
 }
 
 test "the total is of the rows outside the window too, so each needs a quantity" {
-  rows = "14:59:30,2027-03,,1,2\n09:30:00,2027-04,,1.10,5"
-  expect timed_problem_in(rows, lots: 7) == "accepted"
-  expect timed_problem_in(rows, lots: 2) == "its quantities total 7 lots, not 2"
-  expect timed_problem_in("{rows}\n09:30:00,2027-03,,1,{each("0", "-1", "")}", lots: 7)
+  rows = "14:59:30,2027-03,,1,2\n09:30:00,2027-04,,1.10,5\n"
+  expect problem_in(rows, lots: 7, window: closing_window) == "accepted"
+  expect problem_in(rows, lots: 2, window: closing_window) == "its quantities total 7 lots, not 2"
+
+  with_bad_quantity = "{rows}09:30:00,2027-03,,1,{each("0", "-1", "")}\n"
+  expect problem_in(with_bad_quantity, lots: 7, window: closing_window)
     .starts_with("line 4: quantity ")
 }
 
