@@ -1,7 +1,6 @@
 import system { FakeDisk }
-import ./samples { any_quote, june, march, outright, previous_spread, spread }
+import ./samples { any_quote, board_header, june, march, outright, previous_spread, spread }
 
-const header = "month,price,ticks,anchor,spread_ticks,note\n"
 const march_row = "2027-03,100.00,400,,,own trades\n"
 const june_row = "2027-06,101.25,405,2027-03,-5,spread 2027-03/2027-06\n"
 
@@ -10,7 +9,7 @@ fn refusal_at(line: Int) -> Problem {
 }
 
 fn problem_in(rows: Str, tick: TickSize = 0.25) -> Problem? {
-  _ = parse(header + rows, tick) catch e { return e }
+  _ = parse(board_header + rows, tick) catch e { return e }
   none
 }
 
@@ -23,7 +22,7 @@ test "a board is saved with its notes, and loaded again"
   _ = board.publish(outright(march, 400))
   _ = board.publish(spread(march, june, -5))
   save(folder, board)
-  expect io.read_text("day/prices.csv") == header + march_row + june_row
+  expect io.read_text("day/prices.csv") == board_header + march_row + june_row
   expect load(folder, 0.25) == board
 }
 
@@ -37,7 +36,8 @@ test "a file that breaks the board's rules is refused" {
 }
 
 test "a previous spread has its own note, and is read back as one" {
-  text = header + march_row + "2027-06,101.25,405,2027-03,-5,previous spread 2027-03/2027-06\n"
+  text =
+    board_header + march_row + "2027-06,101.25,405,2027-03,-5,previous spread 2027-03/2027-06\n"
   board = parse(text, 0.25)
   expect board.entries[1].quote == previous_spread(march, june, -5)
   expect render(board) == text

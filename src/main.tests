@@ -4,55 +4,25 @@ import io
 import sim
 import tasks
 import server/scenarios { CommandResult, run_command, start_command, write_file }
-import ./samples { month_cell }
-
-const command = "--chain chain.csv --trades trades.csv --tick 0.25 --board day"
-const chain_text = "month,anchor\n2027-03,\n2027-06,2027-03\n2027-09,2027-06\n"
-const trades_header = "month,against,price,quantity\n"
-const trades_text = """
-  month,against,price,quantity
-  2027-03,,4512.25,30
-  2027-03,,4513.25,10
-  2027-03,2027-06,-6.75,5
-  2027-09,2027-06,0.25,2
-
-  """
-
-const full_board = """
-  month,price,ticks,anchor,spread_ticks,note
-  2027-03,4512.50,18050,,,own trades
-  2027-06,4519.25,18077,2027-03,-27,spread 2027-03/2027-06
-  2027-09,4519.50,18078,2027-06,-1,spread 2027-06/2027-09
-
-  """
-
-const full_report = """
-  2027-03 published at 4512.50 from own trades
-  2027-06 published at 4519.25 from spread 2027-03/2027-06 at -6.75
-  2027-09 published at 4519.50 from spread 2027-06/2027-09 at -0.25
-
-  """
-
-const some_unsettled = "settle: some months are refused or disputed\n"
-const needs_price = "a trade with no against needs a price above zero"
+import ./samples { board_header, month_cell }
+import ./whole_runs/helpers {
+  agreed_with, board_rows, board_text, board_to_june, board_to_march, chain_text, command,
+  command_with, damaged_row, files_in, full_board, full_report, march_trades, needs_price,
+  previous_board, report_to_june, some_unsettled, stopped, timed_header, timed_trades,
+  trades_header, trades_moving_september, trades_text, tuesday_trades, two_months, unsettled,
+  with_previous, with_window,
+}
 
 fn with_tool(scene: fn()) {
   files = [("chain.csv", chain_text.bytes), ("trades.csv", trades_text.bytes)]
   scenarios.run(main, autostart: false, files: files, scene)
 }
 
-fn board_text() -> Text? { scenarios.read_file("day/prices.csv") }
-
-fn stopped(exit_code: Int, message: Str) -> CommandResult {
-  CommandResult { exit_code, stderr: "settle: {message}\n" }
-}
-
 test "a day is settled, and running it again changes nothing" with scenarios {
   with_tool(() => {
     expect run_command(command) == CommandResult { stdout: full_report }
     expect board_text() == full_board
-    expect run_command(command)
-      == CommandResult { stdout: full_report.replace("published", "already published") }
+    expect run_command(command) == agreed_with(full_report)
     expect board_text() == full_board
   })
 }
@@ -78,14 +48,15 @@ test "the clerk is told why each month was refused" with scenarios {
     finished = run_command(command)
     expect finished.exit_code == 1 and finished.stderr == some_unsettled
     expect finished.stdout.lines().has(expected)
-    expect board_text() is some(text) and not text.contains("\n{expected.first_bytes(7)}")
+    (month, _) = expected.cut(' ')
+    expect board_text() is some(text) and not text.contains("\n{month}")
   })
 }
 
 test "other trades don't change a published price" with scenarios {
   with_tool(() => {
     _ = run_command(command)
-    write_file("trades.csv", trades_text.replace(",0.25,2", ",0.50,2"))
+    write_file("trades.csv", trades_moving_september)
     finished = run_command(command)
     expect finished.exit_code == 1
     expect finished.stdout.lines()[2]
@@ -98,8 +69,8 @@ test "other trades don't change a published price" with scenarios {
 test "a month whose row was cut off the board isn't published at another price" with scenarios {
   with_tool(() => {
     _ = run_command(command)
-    write_file("day/prices.csv", full_board.lines()[..3].join("\n") + "\n")
-    write_file("trades.csv", trades_text.replace(",0.25,2", ",0.50,2"))
+    write_file("day/prices.csv", board_to_june)
+    write_file("trades.csv", trades_moving_september)
     finished = run_command(command)
     expect board_text() == full_board
     expect finished.exit_code == 1 and finished.stdout.contains("2027-09 DISPUTED")
@@ -107,10 +78,9 @@ test "a month whose row was cut off the board isn't published at another price" 
 }
 
 test "another day's trades add nothing to a board whose front month they dispute" with scenarios {
-  settle = "{command.replace("0.25", "1")} --workers {each(1, 4)}"
+  settle = "{command_with(tick: "1")} --workers {each(1, 4)}"
   chain = "month,anchor\n2027-03,\n2027-06,\n2027-09,\n2027-12,\n2028-03,2027-03\n2028-06,2027-09\n"
-  board = """
-    month,price,ticks,anchor,spread_ticks,note
+  board = board_header + """
     2027-06,100,100,,,own trades
     2027-09,103,103,,,own trades
 
@@ -186,8 +156,8 @@ test "a disputed front month is reported ahead of a new month's own fault" with 
 test "a run that disputes a front month still puts back what the ledger has fixed" with scenarios {
   with_tool(() => {
     _ = run_command(command)
-    write_file("day/prices.csv", full_board.lines()[..2].join("\n") + "\n")
-    write_file("trades.csv", trades_text.replace(",451", ",461"))
+    write_file("day/prices.csv", board_to_march)
+    write_file("trades.csv", tuesday_trades)
     expect run_command(command).stdout.count("DISPUTED") == 3
     expect board_text() == full_board
   })
@@ -201,12 +171,6 @@ const chain_with_backups = """
   2027-12,2027-09,2027-06
 
   """
-
-const march_trades = trades_header + "2027-03,,4512.25,30\n2027-03,,4513.25,10\n"
-
-fn unsettled(stdout: Str) -> CommandResult {
-  CommandResult { exit_code: 1, stdout, stderr: some_unsettled }
-}
 
 test "a month falls back on its backup, and keeps that price when a late spread comes"
     with scenarios {
@@ -280,21 +244,9 @@ test "a published month is still agreed with if its anchor and backup change pla
       "month,anchor,backup\n2027-03,,\n2027-06,2027-03,\n2027-09,2027-03,2027-06\n",
     )
     write_file("trades.csv", trades_text + "2027-03,2027-09,{each("-1", "9000")},1\n")
-    expect run_command(command)
-      == CommandResult { stdout: full_report.replace("published", "already published") }
+    expect run_command(command) == agreed_with(full_report)
   })
 }
-
-const with_previous = "{command} --previous previous.csv"
-const previous_board = """
-  month,price,ticks,anchor,spread_ticks,note
-  2026-12,4490.00,17960,,,own trades
-  2027-03,4500.00,18000,2026-12,-40,spread 2026-12/2027-03
-  2027-09,4508.00,18032,2027-03,-32,spread 2027-03/2027-09
-  2027-06,4506.00,18024,2027-09,8,previous spread 2027-09/2027-06
-  2027-12,4511.00,18044,2027-09,-12,spread 2027-09/2027-12
-
-  """
 
 test "a month falls back on the previous spread, and is disputed once that source is gone"
     with scenarios {
@@ -322,8 +274,7 @@ test "a month falls back on the previous spread, and is disputed once that sourc
 
     // The late spread gives the same price, but it isn't the source that the board names.
     write_file("trades.csv", march_trades + rows + "2027-03,2027-06,-6.00,5\n")
-    expect run_command(with_previous)
-      == CommandResult { stdout: first_report.replace("published", "already published") }
+    expect run_command(with_previous) == agreed_with(first_report)
     expect run_command(command) == unsettled(last_report)
   })
 }
@@ -340,8 +291,7 @@ test "if every source is passed over, the clerk is told why for each" with scena
     write_file("trades.csv", march_trades + "2027-06,2027-09,-0.25,2\n2027-06,2027-12,-2.00,1\n")
     write_file(
       "previous.csv",
-      """
-        month,price,ticks,anchor,spread_ticks,note
+      board_header + """
         2027-03,4500.00,18000,,,own trades
         2027-09,4508.00,18032,2027-03,-32,spread 2027-03/2027-09
 
@@ -370,13 +320,14 @@ test "--previous rescues neither a front month nor a price below one tick" with 
 }
 
 test "--previous has to be a board at today's tick size, even if no month needs it" with scenarios {
-  header = "month,price,ticks,anchor,spread_ticks,note\n"
   half_ticks =
     "2027-03,4500.0,9000,,,own trades\n2027-06,4506.0,9012,2027-03,-12,spread 2027-03/2027-06\n"
-  damaged = "this row is damaged, or was settled with another tick size"
+
+  // December's price is 12 ticks above September's, so a spread of -11 doesn't give it.
+  wrong_spread = previous_board.replace("2027-09,-12,", "2027-09,-11,")
   (text, problem) = each(
-    (header + half_ticks, "line 2: {damaged}"),
-    (previous_board.replace(",-12,", ",-11,"), "line 6: {damaged}"),
+    (board_header + half_ticks, "line 2: {damaged_row}"),
+    (wrong_spread, "line 6: {damaged_row}"),
     ("", "the header has no month column"),
     (trades_text, "the header has no ticks column"),
   )
@@ -387,7 +338,7 @@ test "--previous has to be a board at today's tick size, even if no month needs 
     expect run_command(with_previous) == stopped(2, "previous.csv: {problem}")
     expect board_text() is none
 
-    write_file("previous.csv", header)
+    write_file("previous.csv", board_header)
     expect run_command(with_previous) == CommandResult { stdout: full_report }
   })
 }
@@ -406,15 +357,15 @@ test "a board with previous spreads serves as the next day's --previous" with sc
     expect run_command(with_previous).exit_code == 0
 
     write_file("trades.csv", trades_header + "2027-03,,100,1\n")
-    expect run_command(command.replace("day", "next --previous day/prices.csv"))
+    expect run_command("{command_with(board: "next")} --previous day/prices.csv")
       == CommandResult { stdout }
   })
 }
 
 test "bad input exits with 2 and publishes nothing" with scenarios {
   with_tool(() => {
-    expect run_command(command.replace("chain.csv", "x")) == stopped(2, "x: no such file or folder")
-    expect run_command(command.replace("0.25", each("0", "-1", "0.0000000001"))).exit_code == 2
+    expect run_command(command_with(chain: "x")) == stopped(2, "x: no such file or folder")
+    expect run_command(command_with(tick: each("0", "-1", "0.0000000001"))).exit_code == 2
     expect run_command("{command} --workers 0").exit_code == 2
 
     write_file("trades.csv", trades_text + "2027-03,,4512.10,1\n")
@@ -435,8 +386,8 @@ test "a second trades file is refused, and not settled in place of the first" wi
     expect board_text() is none
 
     write_file("trades.csv", trades_header + "2027-03,,100,90\n2027-03,,110,10\n")
-    whole_day = "--chain chain.csv --trades trades.csv --tick 1 --board day"
-    expect run_command("{whole_day}/.").stdout == "2027-03 published at 101 from own trades\n"
+    whole_day = command_with(tick: "1")
+    expect run_command(whole_day).stdout == "2027-03 published at 101 from own trades\n"
     expect run_command(whole_day).stdout == "2027-03 already published at 101 from own trades\n"
   })
 }
@@ -468,6 +419,9 @@ test "any option that's given twice is refused, even with the same value" with s
 
 test "a misspelled backup column is refused, and not taken for an extra one" with scenarios {
   name = each("Backup", "backups")
+
+  // Without its backup, September would settle from this board's spread against June.
+  previous = board_to_june + "2027-09,4524.25,18097,2027-06,-20,spread 2027-06/2027-09\n"
   stdout = """
     2027-03 published at 4520.00 from own trades
     2027-06 published at 4526.75 from previous spread 2027-03/2027-06 at -6.75
@@ -477,10 +431,7 @@ test "a misspelled backup column is refused, and not taken for an extra one" wit
 
   with_tool(() => {
     write_file("trades.csv", trades_header + "2027-03,,4520,10\n2027-03,2027-09,-13,2\n")
-    write_file(
-      "previous.csv",
-      full_board.replace("4519.50,18078,2027-06,-1,", "4524.25,18097,2027-06,-20,"),
-    )
+    write_file("previous.csv", previous)
     write_file(
       "chain.csv",
       "month,anchor,{name}\n2027-03,,\n2027-06,2027-03,\n2027-09,2027-06,2027-03\n",
@@ -525,6 +476,7 @@ test "a spread whose second month was left out is refused" with scenarios {
     expect run_command(command) == stopped(2, "trades.csv: line 4: {needs_price}")
     expect board_text() is none
 
+    // The clerk fills in the month that was left out.
     write_file("trades.csv", trades_header + rows.replace(",,-6.75", ",2027-06,-6.75"))
     expect run_command(command) == CommandResult { stdout: full_report }
   })
@@ -579,6 +531,7 @@ test "the last line break is needed with --lots, and only then" with scenarios {
     """
 
   with_tool(() => {
+    // The file ends inside its last price, at the end of that row, or after a blank row.
     write_file("trades.csv", each(text.trim_suffix("3.25"), text, "{text}\n,,,"))
     expect run_command("{command} --lots 47")
       == stopped(2, "trades.csv: it doesn't end with a line break, so it may be cut short")
@@ -595,7 +548,7 @@ test "the wrong --lots is refused even if every month is on the board" with scen
     _ = run_command(command)
     expect run_command("{command} --lots {lots}")
       == stopped(2, "trades.csv: its quantities total 47 lots, not {lots}")
-    expect board_text() == full_board and scenarios.read_file("day/prices.ledger") == full_board
+    expect files_in("day") == [full_board, full_board]
   })
 }
 
@@ -608,22 +561,6 @@ test "--lots has to be a whole number that fits in 64 bits" with scenarios {
     expect board_text() is none
   })
 }
-
-const with_window = "{command} --window 14:59:30-15:00:00"
-const timed_header = "month,against,price,quantity,time\n"
-const timed_trades = """
-  month,against,price,quantity,time
-  2027-03,,4470.00,200,09:30:00
-  2027-03,,4512.25,30,14:59:41
-  2027-03,2027-06,-9.00,20,11:15:02
-  2027-03,,4530.00,10,15:20:00
-  2027-03,2027-06,-6.75,5,14:59:50
-  2027-09,2027-06,0.25,2,14:59:35
-  2027-03,,4513.25,10,14:59:58
-
-  """
-
-const two_months = "month,anchor\n2027-03,\n2027-06,2027-03\n"
 
 test "a day is settled from its window, and a later run goes by its own" with scenarios {
   later_report = "2027-03 already published at 4512.50 from own trades\n"
@@ -684,7 +621,7 @@ test "a source with no trades in the window counts as untraded" with scenarios {
   with_tool(() => {
     write_file("chain.csv", chain)
     write_file("trades.csv", timed_header + rows)
-    write_file("previous.csv", full_board.lines()[..3].join("\n") + "\n")
+    write_file("previous.csv", board_to_june)
     expect run_command("{with_window} --previous previous.csv") == unsettled(stdout)
   })
 }
@@ -699,8 +636,7 @@ test "a malformed time is refused with --window, and ignored without it" with sc
     expect run_command(with_window)
       == stopped(2, "trades.csv: line 3: time must be HH:MM:SS, with up to nine decimal places")
     expect board_text() is none
-    expect run_command(command)
-      == CommandResult { stdout: full_report.lines()[..2].join("\n") + "\n" }
+    expect run_command(command) == CommandResult { stdout: report_to_june }
   })
 }
 
@@ -734,6 +670,7 @@ test "with --window, --lots is still the whole day's volume" with scenarios {
 
 test "a spread whose second month was left out is refused outside the window too" with scenarios {
   with_tool(() => {
+    // The spread at 11:15:02 loses its second month.
     write_file("trades.csv", timed_trades.replace("2027-06,-9.00", ",-9.00"))
     expect run_command(with_window) == stopped(2, "trades.csv: line 4: {needs_price}")
     expect board_text() is none
@@ -743,9 +680,8 @@ test "a spread whose second month was left out is refused outside the window too
 test "a board with another tick size is left alone" with scenarios {
   with_tool(() => {
     _ = run_command(command)
-    reason = "this row is damaged, or was settled with another tick size"
-    expect run_command(command.replace("0.25", "0.05"))
-      == stopped(2, "day/prices.csv: line 2: {reason}")
+    expect run_command(command_with(tick: "0.05"))
+      == stopped(2, "day/prices.csv: line 2: {damaged_row}")
     expect board_text() == full_board
   })
 }
@@ -759,19 +695,19 @@ test "a board that isn't text is reported as damaged" with scenarios {
 
 test "a board with no ledger, or with one that's behind, is built on" with scenarios {
   with_tool(() => {
-    write_file("day/prices.csv", full_board.lines()[..3].join("\n"))
-    if each(false, true) {
-      write_file("day/prices.ledger", full_board.lines()[..2].join("\n"))
-    }
+    // An editor may have dropped the last line break too.
+    write_file("day/prices.csv", board_to_june.trim_end())
+    if each(false, true) { write_file("day/prices.ledger", board_to_march.trim_end()) }
 
     finished = run_command(command)
     expect finished.exit_code == 0 and finished.stdout.count("already published") == 2
-    expect board_text() == full_board and scenarios.read_file("day/prices.ledger") == full_board
+    expect files_in("day") == [full_board, full_board]
   })
 }
 
 test "a board that its ledger doesn't bear out is left alone" with scenarios {
-  edited = full_board.replace("4519.50,18078,2027-06,-1", "4519.75,18079,2027-06,-2")
+  // This is a sound board, but September is one tick higher than it was published at.
+  edited = board_to_june + "2027-09,4519.75,18079,2027-06,-2,spread 2027-06/2027-09\n"
   (name, text, message) = each(
     ("prices.csv", edited, "prices.csv: it doesn't match prices.ledger"),
     ("prices.ledger", edited, "prices.csv: it doesn't match prices.ledger"),
@@ -781,9 +717,9 @@ test "a board that its ledger doesn't bear out is left alone" with scenarios {
   with_tool(() => {
     _ = run_command(command)
     write_file("day/{name}", text)
-    files = (board_text(), scenarios.read_file("day/prices.ledger"))
+    before = files_in("day")
     expect run_command(command) == stopped(2, "day/{message}")
-    expect (board_text(), scenarios.read_file("day/prices.ledger")) == files
+    expect files_in("day") == before
   })
 }
 
@@ -833,16 +769,10 @@ test "after a kill, a power cut or a bad disk, another run finishes the board" w
   })
 }
 
-// A folder's prices.csv and its ledger.
-fn files_in(folder: Str) -> List<Text?> {
-  ["prices.csv", "prices.ledger"].map(name => scenarios.read_file("{folder}/{name}"))
-}
-
 // Leaves a board in the folder tuesday, whose prices are all 100 above `full_board`'s.
 fn settle_tuesday() {
-  write_file("tuesday.csv", trades_text.replace(",451", ",461"))
-  tuesday = command.replace("day", "tuesday").replace("trades.csv", "tuesday.csv")
-  expect run_command(tuesday).exit_code == 0
+  write_file("tuesday.csv", tuesday_trades)
+  expect run_command(command_with(trades: "tuesday.csv", board: "tuesday")).exit_code == 0
 }
 
 test "a board that takes the folder's name during a run keeps its prices" with scenarios {
@@ -897,8 +827,8 @@ fn make_move(move: Move) {
 test "whenever its path comes to lead elsewhere, a run stays with one board" with scenarios {
   move = each(Move.all)
   operation = each(1..=120)
-  own_board = full_board.lines()[..2].join("\n") + "\n"
-  other_board = own_board.replace("4512.50,18050", "4612.50,18450")
+  own_board = board_to_march
+  other_board = board_header + "2027-03,4612.50,18450,,,own trades\n"
 
   with_tool(() => {
     for name in ["prices.csv", "prices.ledger"] {
@@ -914,7 +844,7 @@ test "whenever its path comes to lead elsewhere, a run stays with one board" wit
     (finished, moved) = sim.pause_at_file_operation(
       operation,
       1m,
-      () => run_command(command.replace("day", move.option)),
+      () => run_command(command_with(board: move.option)),
       _ => scenarios.main_host().run_function(() => {
         make_move(move)
         io.remove("chain.csv")
@@ -959,11 +889,10 @@ test "a board's path may end in /., whether or not its folder exists" with scena
   ending = each("/.", "/./.", "//.")
 
   with_tool(() => {
-    dotted = command.replace("day", path + ending)
+    dotted = command_with(board: path + ending)
     expect run_command(dotted) == CommandResult { stdout: full_report }
     expect scenarios.read_file("{folder}prices.csv") == full_board
-    expect run_command(each(dotted, command.replace("day", path)))
-      == CommandResult { stdout: full_report.replace("published", "already published") }
+    expect run_command(each(dotted, command_with(board: path))) == agreed_with(full_report)
   })
 }
 
@@ -1181,7 +1110,7 @@ fn run_day(day: SampleDay, gives_lots: Bool = false) -> CommandResult {
 
   previous = day.previous else return run_command(command + option)
 
-  var earlier_day = "month,price,ticks,anchor,spread_ticks,note\n"
+  var earlier_day = Text(board_header)
   for i, entry in previous {
     ticks = entry else continue
     earlier_day.add("{month_cell(i + 1)},{price_cell(ticks)},{ticks},,,own trades\n")
@@ -1189,11 +1118,6 @@ fn run_day(day: SampleDay, gives_lots: Bool = false) -> CommandResult {
 
   write_file("previous.csv", earlier_day)
   run_command(with_previous + option)
-}
-
-fn board_rows() -> List<Text> {
-  text = board_text() else panic("a run always saves a board")
-  text.lines()[1..].map(line => Text(line))
 }
 
 // Plays a clerk who is refused once for each trade with no `against` at zero or below, and who then

@@ -8,6 +8,8 @@ pub const june = YearMonth { year: 2027, month: 6 }
 pub const september = YearMonth { year: 2027, month: 9 }
 pub const december = YearMonth { year: 2027, month: 12 }
 
+pub const board_header = "month,price,ticks,anchor,spread_ticks,note\n"
+
 // Generated tests number their months from 1, which is 2027-01. No month makes an empty cell.
 pub fn month_cell(number: Int?) -> Text {
   after_first = (number else return "") - 1

@@ -1,7 +1,7 @@
 import sim
 import system { FakeDisk }
 import ./chain as chains
-import ./samples { december, june, march, month_cell, september }
+import ./samples { board_header, december, june, march, month_cell, september }
 import ./trades as trade_files
 
 with Fs, Disk, FileInfo, FileControl = FakeDisk.new()
@@ -268,8 +268,7 @@ const fallback_trades = march_trade
   + "2027-04,2027-06,-1,1\n2027-06,2027-09,5,1\n2027-03,2027-09,-7,1\n"
   + "2027-04,2027-12,-1,1\n2027-12,2027-09,3,1\n"
 
-const fallback_previous = """
-  month,price,ticks,anchor,spread_ticks,note
+const fallback_previous = board_header + """
   2027-03,50,50,,,own trades
   2027-04,51,51,,,own trades
   2027-06,54,54,,,own trades
