@@ -1,4 +1,4 @@
-// These tests run the real main on a simulated machine.
+// These tests run the real main on a simulated machine. The rest are in whole_runs/, by subject.
 import file_details
 import io
 import sim
@@ -13,7 +13,8 @@ import ./whole_runs/helpers {
   with_previous, with_window,
 }
 
-fn with_tool(scene: fn()) {
+// Runs the scene on a machine that has the program, and a sample chain.csv and trades.csv.
+pub fn with_tool(scene: fn()) {
   files = [("chain.csv", chain_text.bytes), ("trades.csv", trades_text.bytes)]
   scenarios.run(main, autostart: false, files: files, scene)
 }
@@ -914,356 +915,5 @@ test "--workers sets how many months can share a save, and is 4 by default" with
 
     expect process.exit_code() == 0
     expect List.filled_by(sizes.size - 1, i => sizes[i + 1] - sizes[i]).max() == workers
-  })
-}
-
-// Months are numbers here. There are few, and prices are small, so that trades often share a month
-// and results often fall below one tick.
-type MonthNumber = Int where 1 <= it <= 4
-type FewTicks = Int where -6 <= it <= 12
-type FewLots = Int where 1 <= it <= 3
-type Market = own | anchor_first | anchor_second | other(MonthNumber)
-data SampleTrade { month: MonthNumber, against: MonthNumber?, ticks: FewTicks, lots: FewLots }
-
-// One run's inputs. Item i of `anchors`, `backups` and `previous` is about month i + 1.
-data SampleDay {
-  anchors: List<Int?>,
-  trades: List<SampleTrade>,
-  backups: List<Int?> = [none, none, none, none],
-  previous: List<Int?>? = none,     // an earlier day's ticks
-  times: List<SampleTime>? = none,  // each trade's, if the file has that column
-  window: SampleWindow? = none,
-}
-
-// The model is written from the words of SPEC.md and NOTES.md. This works out a month's own price,
-// or its spread's against `anchor`.
-fn model_mean(month: Int, anchor: Int?, day: SampleDay) -> Int? {
-  var lots = List<Int>()
-  for i, trade in day.trades {
-    if (day.window, day.times) is (some(window), some(times))
-        and (times[i] < window.start or times[i] >= window.end) {
-      continue
-    }
-
-    for _ in 0..trade.lots {
-      if anchor is none and trade.month == month and trade.against is none {
-        lots.push(trade.ticks)
-      }
-
-      if anchor == trade.month and trade.against == month { lots.push(trade.ticks) }
-      if anchor is some(leg) and trade.month == month and trade.against == leg {
-        lots.push(-trade.ticks)
-      }
-    }
-  }
-
-  if lots.is_empty() { return none }
-  (F64(lots.sum()) / F64(lots.size)).round().to_int()
-}
-
-// `ticks` is none if the source has no price, and `missing` is then the reason.
-data ModelSource { against: Int?, ticks: Int?, note: Text, missing: Text }
-
-fn model_sources(month: Int, day: SampleDay) -> List<ModelSource> {
-  if day.anchors[month - 1] is none {
-    ticks = model_mean(month, none, day)
-    return [ModelSource { against: none, ticks, note: "own trades", missing: "it has no trades" }]
-  }
-
-  legs = [day.anchors[month - 1], day.backups[month - 1]].filter_map(leg => leg)
-  var sources = legs.map(leg => ModelSource {
-    against: leg,
-    ticks: model_mean(month, leg, day),
-    note: "spread {month_cell(leg)}/{month_cell(month)}",
-    missing: "no spread traded against {month_cell(leg)}",
-  })
-
-  previous = day.previous else return sources
-  for leg in legs {
-    sources.push(ModelSource {
-      against: leg,
-      ticks: if (previous[leg - 1], previous[month - 1]) is (some(a), some(b)) {
-        a - b
-      } else {
-        none
-      },
-      note: "previous spread {month_cell(leg)}/{month_cell(month)}",
-      missing: "no previous spread against {month_cell(leg)}",
-    })
-  }
-
-  sources
-}
-
-// The report's words for a month, its price if it's settled, and its row if this run adds one.
-data ModelOutcome { words: Text, ticks: Int? = none, new_row: Text? = none }
-
-// `earlier` has the rows that were already on the board.
-fn model_outcome(month: Int, day: SampleDay, earlier: [Text]) -> ModelOutcome {
-  shown = earlier.first_where(line => line.starts_with(month_cell(month)))
-  var reasons = List<Text>()
-  for source in model_sources(month, day) {
-    var ticks = source.ticks else {
-      reasons.push_unique(source.missing)
-      continue
-    }
-
-    var spread_cell = ""
-    if source.against is some(leg) {
-      leg_ticks = model_outcome(leg, day, earlier).ticks else {
-        role = if day.anchors[month - 1] == leg { "anchor" } else { "backup" }
-        reasons.push_unique("its {role} {month_cell(leg)} is refused or disputed")
-        continue
-      }
-
-      spread_cell = "{ticks}"
-      ticks = leg_ticks - ticks
-    }
-
-    row = "{month_cell(month)},{price_cell(ticks)},{ticks},"
-      + "{month_cell(source.against)},{spread_cell},{source.note}"
-    if shown == row {
-      return ModelOutcome { words: "already published {in_words(row)}", ticks }
-    }
-
-    if shown is not none { continue }
-    if model_disputes_front_month(day, earlier) {
-      return ModelOutcome { words: "REFUSED: a front month is disputed" }
-    }
-
-    if ticks < 1 {
-      return ModelOutcome { words: "REFUSED: its price would be below one tick" }
-    }
-
-    return ModelOutcome { words: "published {in_words(row)}", ticks, new_row: row }
-  }
-
-  row = shown else return ModelOutcome { words: "REFUSED: {reasons.join("; ")}" }
-  ModelOutcome {
-    words: "DISPUTED: already published {in_words(row)}, which these inputs don't give",
-  }
-}
-
-fn model_disputes_front_month(day: SampleDay, earlier: [Text]) -> Bool {
-  [1, 2, 3, 4].any(month => {
-    day.anchors[month - 1] is none
-      and earlier.any(line => line.starts_with(month_cell(month)))
-      and model_outcome(month, day, earlier).words.starts_with("DISPUTED")
-  })
-}
-
-fn in_words(row: Str) -> Text {
-  cells = row.split(',').list()
-  spread = cells[4].to_int().map(ticks => " at {price_cell(ticks)}") else ""
-  "at {cells[1]} from {cells[5]}{spread}"
-}
-
-fn price_cell(ticks: Int) -> Text { (F64(ticks) / 4).to_fixed(2) }
-
-type Sample = (MonthNumber, Market, FewTicks, FewLots)
-
-fn sample_day(anchor_choices: [u8; 4], samples: [Sample]) -> SampleDay {
-  // Each month is a front month, or is anchored on a later one.
-  var anchors = List<Int?>()
-  for i, choice in anchor_choices {
-    month = i + 1
-    distance = Int(choice) % (4 - i)
-    anchors.push(if distance == 0 { none } else { month + distance })
-  }
-
-  var trades = List<SampleTrade>()
-  for (month, market, ticks, lots) in samples {
-    var trade = SampleTrade { month, against: none, ticks, lots }
-    match (market, anchors[month - 1]) {
-      (:anchor_first, some(anchor)) => (trade.month, trade.against) = (anchor, month)
-      (:anchor_second, some(anchor)) => trade.against = anchor
-      (:other(leg), _) if leg != month => trade.against = leg
-      else => {}
-    }
-
-    trades.push(trade)
-  }
-
-  SampleDay { anchors, trades }
-}
-
-fn run_day(day: SampleDay, gives_lots: Bool = false) -> CommandResult {
-  has_backups = day.backups.any(backup => backup is not none)
-  var chain = if has_backups { "month,anchor,backup\n" } else { "month,anchor\n" }
-  for i, anchor in day.anchors {
-    backup_cell = if has_backups { ",{month_cell(day.backups[i])}" } else { "" }
-    chain.add("{month_cell(i + 1)},{month_cell(anchor)}{backup_cell}\n")
-  }
-
-  var rows = Text(if day.times is none { trades_header } else { timed_header })
-  for i, SampleTrade { month, against, ticks, lots } in day.trades {
-    time_cell = if day.times is some(times) { ",{sample_times[times[i]]}" } else { "" }
-    rows.add("{month_cell(month)},{month_cell(against)},{F64(ticks) / 4},{lots}{time_cell}\n")
-  }
-
-  write_file("chain.csv", chain)
-  write_file("trades.csv", rows)
-  var option = if gives_lots { " --lots {day.trades.sum(trade => trade.lots)}" } else { "" }
-  if day.window is some(window) {
-    option.add(" --window {sample_times[window.start]}-{sample_times[window.end]}")
-  }
-
-  previous = day.previous else return run_command(command + option)
-
-  var earlier_day = Text(board_header)
-  for i, entry in previous {
-    ticks = entry else continue
-    earlier_day.add("{month_cell(i + 1)},{price_cell(ticks)},{ticks},,,own trades\n")
-  }
-
-  write_file("previous.csv", earlier_day)
-  run_command(with_previous + option)
-}
-
-// Plays a clerk who is refused once for each trade with no `against` at zero or below, and who then
-// gives it a price above zero. Returns the day as it's been corrected.
-fn correct_refused_trades(take day: SampleDay) -> SampleDay {
-  before = board_text()
-  while day.trades.find_where(trade => trade.against is none and trade.ticks <= 0) is some(i) {
-    expect run_day(day) == stopped(2, "trades.csv: line {i + 2}: {needs_price}")
-    expect board_text() == before
-    day.trades[i].ticks = 1 - day.trades[i].ticks
-  }
-
-  day
-}
-
-// Runs the day, and compares the report, the exit code and the board with the model's.
-fn check_day(day: SampleDay, gives_lots: Bool = false) {
-  earlier = if board_text() is none { [] } else { board_rows() }
-  outcomes = [1, 2, 3, 4].map(month => model_outcome(month, day, earlier))
-  finished = run_day(day, gives_lots)
-
-  lines = finished.stdout.lines().map(line => Text(line))
-  expected = List.filled_by(4, i => "{month_cell(i + 1)} {outcomes[i].words}")
-  expect lines.sorted() == expected
-  for i, line in expected {
-    for leg in [day.anchors[i], day.backups[i]].filter_map(leg => leg) {
-      expect (lines.find(expected[leg - 1]), lines.find(line)) is (some(a), some(b)) and a < b
-    }
-  }
-
-  expect finished.exit_code == if outcomes.all(it => it.ticks is not none) { 0 } else { 1 }
-  expect board_rows()[..earlier.size] == earlier
-  expect board_rows()[earlier.size..].sorted() == outcomes.filter_map(outcome => outcome.new_row)
-}
-
-test "the board matches a simple model" (
-  anchor_choices: [u8; 4],
-  samples: [Sample; 12],
-  gives_lots: Bool,
-) with scenarios {
-  with_tool(
-    () => check_day(correct_refused_trades(sample_day(anchor_choices, samples)), gives_lots)
-  )
-}
-
-type TradeCount = Int where 0 <= it <= 12
-
-// The first run has only some of the trades, and one month may have another anchor by the second.
-test "a second run with other inputs matches a simple model" (
-  anchor_choices: [u8; 4],
-  samples: [Sample; 12],
-  early_count: TradeCount,
-  moved: MonthNumber,
-  new_choice: u8,
-) with scenarios {
-  var later_choices = anchor_choices
-  later_choices[moved - 1] = new_choice
-
-  with_tool(() => {
-    check_day(correct_refused_trades(sample_day(anchor_choices, samples[..early_count])))
-    check_day(correct_refused_trades(sample_day(later_choices, samples)))
-  })
-}
-
-type SmallPrice = Int where 1 <= it <= 12
-type SmallSpread = Int where -3 <= it <= 3
-
-// A month whose spreads trade only about half the time, so that each source is often needed.
-data ThinMonth {
-  anchor_choice: u8,
-  backup_choice: u8,
-  on_anchor: (Bool, SmallSpread),  // whether it traded, and at what price
-  on_backup: (Bool, SmallSpread),
-  is_first_leg: Bool,
-  previous: SmallPrice?,
-}
-
-// Month 4 is the front month, and each other month's anchor and backup are later than it.
-fn thin_day(front_price: SmallPrice, months: [ThinMonth; 4], has_previous: Bool) -> SampleDay {
-  var day = SampleDay { anchors: [none, none, none, none], trades: [] }
-  day.trades.push(SampleTrade { month: 4, against: none, ticks: front_price, lots: 1 })
-  for month in 1..=3 {
-    thin = months[month - 1]
-    anchor = month + 1 + Int(thin.anchor_choice) % (4 - month)
-    backup = month + 1 + Int(thin.backup_choice) % (4 - month)
-    day.anchors[month - 1] = anchor
-    if backup != anchor { day.backups[month - 1] = backup }
-
-    for (leg, (has_traded, ticks)) in [(anchor, thin.on_anchor), (backup, thin.on_backup)] {
-      (first, second) = if thin.is_first_leg { (month, leg) } else { (leg, month) }
-      if has_traded {
-        day.trades.push(SampleTrade { month: first, against: second, ticks, lots: 1 })
-      }
-    }
-  }
-
-  if has_previous {
-    day.previous = months.map(thin => thin.previous.map(ticks => Int(ticks)))
-  }
-
-  day
-}
-
-// Before each run, one month gets other anchors, spreads and a previous price.
-test "runs with backups and previous spreads match a simple model" (
-  front_price: SmallPrice,
-  first_months: [ThinMonth; 4],
-  runs: [(MonthNumber, ThinMonth, Bool); 3],
-) with scenarios {
-  with_tool(() => {
-    var months = first_months
-    for (moved, thin, has_previous) in runs {
-      months[moved - 1] = thin
-      check_day(thin_day(front_price, months, has_previous))
-    }
-  })
-}
-
-// A time is a position in this list, whose spellings vary, and whose steps are as small as can be.
-const sample_times: List<Text> = [
-  "00:00:00",
-  "14:59:29.999999999",
-  "14:59:30.000",
-  "14:59:30.000000001",
-  "14:59:30.09",
-  "14:59:30.1",
-  "15:00:00",
-  "23:59:59.999999999",
-]
-
-type SampleTime = Int where 0 <= it <= 7
-data SampleWindow { start: SampleTime, end: SampleTime } where start < end
-
-test "runs with windows, or with none, match a simple model" (
-  anchor_choices: [u8; 4],
-  samples: [Sample; 12],
-  times: [SampleTime; 12],
-  runs: [(SampleWindow?, Bool); 3],
-) with scenarios {
-  with_tool(() => {
-    var day = sample_day(anchor_choices, samples)
-    day.times = copy times[..]
-    for (window, gives_lots) in runs {
-      day.window = window
-      day = correct_refused_trades(day)
-      check_day(day, gives_lots)
-    }
   })
 }
