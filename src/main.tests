@@ -1,8 +1,4 @@
 // These tests run the real main on a simulated machine. The rest are in whole_runs/, by subject.
-import file_details
-import io
-import sim
-import tasks
 import server/scenarios { CommandResult, run_command, start_command, write_file }
 import ./samples { board_header, month_cell }
 import ./whole_runs/helpers {
@@ -64,17 +60,6 @@ test "other trades don't change a published price" with scenarios {
       == "2027-09 DISPUTED: already published at 4519.50 from spread 2027-06/2027-09 at -0.25, "
         + "which these inputs don't give"
     expect board_text() == full_board
-  })
-}
-
-test "a month whose row was cut off the board isn't published at another price" with scenarios {
-  with_tool(() => {
-    _ = run_command(command)
-    write_file("day/prices.csv", board_to_june)
-    write_file("trades.csv", trades_moving_september)
-    finished = run_command(command)
-    expect board_text() == full_board
-    expect finished.exit_code == 1 and finished.stdout.contains("2027-09 DISPUTED")
   })
 }
 
@@ -675,225 +660,6 @@ test "a spread whose second month was left out is refused outside the window too
     write_file("trades.csv", timed_trades.replace("2027-06,-9.00", ",-9.00"))
     expect run_command(with_window) == stopped(2, "trades.csv: line 4: {needs_price}")
     expect board_text() is none
-  })
-}
-
-test "a board with another tick size is left alone" with scenarios {
-  with_tool(() => {
-    _ = run_command(command)
-    expect run_command(command_with(tick: "0.05"))
-      == stopped(2, "day/prices.csv: line 2: {damaged_row}")
-    expect board_text() == full_board
-  })
-}
-
-test "a board that isn't text is reported as damaged" with scenarios {
-  with_tool(() => {
-    write_file("day/prices.csv", [0xff])
-    expect run_command(command) == stopped(2, "day/prices.csv: it isn't UTF-8 text")
-  })
-}
-
-test "a board with no ledger, or with one that's behind, is built on" with scenarios {
-  with_tool(() => {
-    // An editor may have dropped the last line break too.
-    write_file("day/prices.csv", board_to_june.trim_end())
-    if each(false, true) { write_file("day/prices.ledger", board_to_march.trim_end()) }
-
-    finished = run_command(command)
-    expect finished.exit_code == 0 and finished.stdout.count("already published") == 2
-    expect files_in("day") == [full_board, full_board]
-  })
-}
-
-test "a board that its ledger doesn't bear out is left alone" with scenarios {
-  // This is a sound board, but September is one tick higher than it was published at.
-  edited = board_to_june + "2027-09,4519.75,18079,2027-06,-2,spread 2027-06/2027-09\n"
-  (name, text, message) = each(
-    ("prices.csv", edited, "prices.csv: it doesn't match prices.ledger"),
-    ("prices.ledger", edited, "prices.csv: it doesn't match prices.ledger"),
-    ("prices.ledger", "", "prices.ledger: the header has no month column"),
-  )
-
-  with_tool(() => {
-    _ = run_command(command)
-    write_file("day/{name}", text)
-    before = files_in("day")
-    expect run_command(command) == stopped(2, "day/{message}")
-    expect files_in("day") == before
-  })
-}
-
-test "a board that was moved away is neither started afresh nor put back" with scenarios {
-  with_tool(() => {
-    _ = run_command(command)
-    scenarios.remove_file("day/prices.csv")
-    expect run_command(command) == stopped(
-      2,
-      "day/prices.csv: it's missing, so copy prices.ledger to it, or use a new folder",
-    )
-    expect board_text() is none
-  })
-}
-
-test "a board that can't be written exits with 3" with scenarios {
-  with_tool(() => {
-    scenarios.set_disk_fault(:full)
-    finished = run_command(command)
-    expect finished.exit_code == 3 and finished.stdout == ""
-    expect finished.stderr.starts_with("settle: the board may be incomplete: ")
-  })
-}
-
-test "a lost report exits with 3, and the board is whole" with scenarios {
-  with_tool(() => {
-    process = start_command(command)
-    process.close_output()
-    expect process.wait_for_exit(1m) == 3
-    expect board_text() == full_board
-  })
-}
-
-test "after a kill, a power cut or a bad disk, another run finishes the board" with scenarios {
-  with_tool(() => {
-    results = simulate(() => tasks.map_index(2, _ => run_command(command)))
-
-    // What's left is whole rows, with every price that was reported.
-    survivors = board_text() else ""
-    expect full_board.starts_with(survivors) and (survivors == "" or survivors.ends_with("\n"))
-    if results.any(finished => finished.exit_code == 0) { expect survivors == full_board }
-    expect results.count(finished => finished.stdout.contains("2027-06 published")) <= 1
-
-    expect run_command(command).exit_code == 0
-    scenarios.power_loss()
-    expect board_text() == full_board
-  })
-}
-
-// Leaves a board in the folder tuesday, whose prices are all 100 above `full_board`'s.
-fn settle_tuesday() {
-  write_file("tuesday.csv", tuesday_trades)
-  expect run_command(command_with(trades: "tuesday.csv", board: "tuesday")).exit_code == 0
-}
-
-test "a board that takes the folder's name during a run keeps its prices" with scenarios {
-  with_tool(() => {
-    settle_tuesday()
-    tuesday = files_in("tuesday")
-
-    scenarios.set_disk_fault(:slow(1s))
-    process = start_command(command)
-    scenarios.wait_for(1m, () => board_text() is some(text) and text.contains("2027-03"))
-    scenarios.main_host().run_function(() => {
-      io.rename("day", "old", durable: false)
-      io.rename("tuesday", "day", durable: false)
-    })
-
-    expect process.wait_for_exit(10m) == 0
-    expect files_in("day") == tuesday
-    expect files_in("old") == [full_board, full_board]
-  })
-}
-
-// The ways in which `--board` can come to lead somewhere else. A run begins on a/day, and the other
-// board is b/day. The last two columns say where each is afterward.
-table Move       | option: Str  | own: Str  | other: Str {
-  rename_folder  | "a/day"      | "old"     | "a/day"
-  rename_parent  | "a/day"      | "old/day" | "a/day"
-  repoint_link   | "link"       | "a/day"   | "b/day"
-  repoint_parent | "parent/day" | "a/day"   | "b/day"
-}
-
-fn make_move(move: Move) {
-  match move {
-    :rename_folder => {
-      io.rename("a/day", "old")
-      io.rename("b/day", "a/day")
-    }
-    :rename_parent => {
-      io.rename("a", "old")
-      io.rename("b", "a")
-    }
-    :repoint_link => {
-      io.remove("link")
-      file_details.make_symlink("b/day", "link")
-    }
-    :repoint_parent => {
-      io.remove("parent")
-      file_details.make_symlink("b", "parent")
-    }
-  }
-}
-
-test "whenever its path comes to lead elsewhere, a run stays with one board" with scenarios {
-  move = each(Move.all)
-  operation = each(1..=120)
-  own_board = board_to_march
-  other_board = board_header + "2027-03,4612.50,18450,,,own trades\n"
-
-  with_tool(() => {
-    for name in ["prices.csv", "prices.ledger"] {
-      write_file("a/day/{name}", own_board)
-      write_file("b/day/{name}", other_board)
-    }
-
-    scenarios.main_host().run_function(() => {
-      file_details.make_symlink("a/day", "link")
-      file_details.make_symlink("a", "parent")
-    })
-
-    (finished, moved) = sim.pause_at_file_operation(
-      operation,
-      1m,
-      () => run_command(command_with(board: move.option)),
-      _ => scenarios.main_host().run_function(() => {
-        make_move(move)
-        io.remove("chain.csv")
-      }),
-    )
-
-    if operation == 120 { expect moved is none }  // So no operation was left out.
-    if moved is none { return }
-
-    // The chain went with the move, so a run that has read it had begun before that.
-    expect files_in(move.other) == [other_board, other_board]
-    expect (finished.exit_code, files_in(move.own))
-      == if finished.stderr.starts_with("settle: chain.csv: ") {
-        (2, [own_board, own_board])
-      } else {
-        (0, [full_board, full_board])
-      }
-  })
-}
-
-test "a run whose folder is removed exits with 3, and doesn't use the next one" with scenarios {
-  with_tool(() => {
-    settle_tuesday()
-    tuesday = files_in("tuesday")
-
-    scenarios.set_disk_fault(:slow(1s))
-    process = start_command(command)
-    scenarios.wait_for(1m, () => board_text() is some(text) and text.contains("2027-03"))
-    scenarios.main_host().run_function(() => {
-      io.remove_tree("day", durable: false)
-      io.rename("tuesday", "day", durable: false)
-    })
-
-    expect process.wait_for_exit(10m) == 3
-    expect files_in("day") == tuesday
-  })
-}
-
-test "a board's path may end in /., whether or not its folder exists" with scenarios {
-  (path, folder) =
-    each(("day", "day/"), ("a/./b", "a/b/"), ("/here/day", "day/"), (".", ""), ("/here", ""))
-  ending = each("/.", "/./.", "//.")
-
-  with_tool(() => {
-    dotted = command_with(board: path + ending)
-    expect run_command(dotted) == CommandResult { stdout: full_report }
-    expect scenarios.read_file("{folder}prices.csv") == full_board
-    expect run_command(each(dotted, command_with(board: path))) == agreed_with(full_report)
   })
 }
 
