@@ -1,12 +1,10 @@
 // These tests run the real main on a simulated machine. The rest are in whole_runs/, by subject.
 import server/scenarios { CommandResult, run_command, start_command, write_file }
-import ./samples { board_header, month_cell }
+import ./samples { month_cell }
 import ./whole_runs/helpers {
-  agreed_with, board_rows, board_text, board_to_june, board_to_march, chain_text, command,
-  command_with, damaged_row, files_in, full_board, full_report, march_trades, needs_price,
-  previous_board, report_to_june, some_unsettled, stopped, timed_header, timed_trades,
-  trades_header, trades_moving_september, trades_text, tuesday_trades, two_months, unsettled,
-  with_previous, with_window,
+  agreed_with, board_text, board_to_june, chain_text, command, command_with, files_in, full_board,
+  full_report, needs_price, previous_board, report_to_june, some_unsettled, stopped, timed_header,
+  timed_trades, trades_header, trades_text, two_months, unsettled, with_previous, with_window,
 }
 
 // Runs the scene on a machine that has the program, and a sample chain.csv and trades.csv.
@@ -47,304 +45,6 @@ test "the clerk is told why each month was refused" with scenarios {
     expect finished.stdout.lines().has(expected)
     (month, _) = expected.cut(' ')
     expect board_text() is some(text) and not text.contains("\n{month}")
-  })
-}
-
-test "other trades don't change a published price" with scenarios {
-  with_tool(() => {
-    _ = run_command(command)
-    write_file("trades.csv", trades_moving_september)
-    finished = run_command(command)
-    expect finished.exit_code == 1
-    expect finished.stdout.lines()[2]
-      == "2027-09 DISPUTED: already published at 4519.50 from spread 2027-06/2027-09 at -0.25, "
-        + "which these inputs don't give"
-    expect board_text() == full_board
-  })
-}
-
-test "another day's trades add nothing to a board whose front month they dispute" with scenarios {
-  settle = "{command_with(tick: "1")} --workers {each(1, 4)}"
-  chain = "month,anchor\n2027-03,\n2027-06,\n2027-09,\n2027-12,\n2028-03,2027-03\n2028-06,2027-09\n"
-  board = board_header + """
-    2027-06,100,100,,,own trades
-    2027-09,103,103,,,own trades
-
-    """
-  tuesday = "2027-03,,201,1\n2027-06,,200,1\n2027-09,,103,1\n"
-    + "2027-03,2028-03,-9,1\n2027-09,2028-06,-8,1\n"
-  tuesday_report = """
-    2027-03 REFUSED: a front month is disputed
-    2027-06 DISPUTED: already published at 100 from own trades, which these inputs don't give
-    2027-09 already published at 103 from own trades
-    2027-12 REFUSED: it has no trades
-    2028-03 REFUSED: its anchor 2027-03 is refused or disputed
-    2028-06 REFUSED: a front month is disputed
-
-    """
-  monday = "2027-03,,98,1\n2027-06,,100,1\n2027-09,,103,1\n"
-    + "2027-03,2028-03,-6,1\n2027-09,2028-06,-5,1\n"
-  monday_report = """
-    2027-03 published at 98 from own trades
-    2027-06 already published at 100 from own trades
-    2027-09 already published at 103 from own trades
-    2027-12 REFUSED: it has no trades
-    2028-03 published at 104 from spread 2027-03/2028-03 at -6
-    2028-06 published at 108 from spread 2027-09/2028-06 at -5
-
-    """
-  late_report = "2027-03 already published at 98 from own trades\n"
-    + "2027-06 already published at 100 from own trades\n"
-    + "2027-09 already published at 103 from own trades\n"
-    + "2027-12 published at 106 from own trades\n"
-    + "2028-03 DISPUTED: already published at 104 from spread 2027-03/2028-03 at -6, "
-    + "which these inputs don't give\n"
-    + "2028-06 already published at 108 from spread 2027-09/2028-06 at -5\n"
-
-  with_tool(() => {
-    write_file("chain.csv", chain)
-    write_file("day/prices.csv", board)
-    write_file("trades.csv", trades_header + tuesday)
-    expect run_command(settle) == unsettled(tuesday_report)
-    expect files_in("day") == [board, board]
-
-    write_file("trades.csv", trades_header + monday)
-    expect run_command(settle) == unsettled(monday_report)
-
-    // A deferred month's dispute holds back no other.
-    write_file("trades.csv", trades_header + monday + "2027-03,2028-03,-8,1\n2027-12,,106,1\n")
-    expect run_command(settle) == unsettled(late_report)
-  })
-}
-
-test "a disputed front month is reported ahead of a new month's own fault" with scenarios {
-  rows = each(
-    "2027-03,2027-06,9000,1",         // below one tick
-    "2027-03,2027-06,-9000000000,1",  // too large to write
-    "2027-03,2027-06,1,1\n2027-03,2027-06,1,9223372036854775807",
-  )
-
-  // December has no trades, too many to count, or another price.
-  december = each("", "2027-12,,1,1\n2027-12,,1,9223372036854775807\n", "2027-12,,2,1\n")
-
-  with_tool(() => {
-    write_file("chain.csv", two_months + "2027-12,\n")
-    write_file("trades.csv", march_trades + "2027-12,,1,1\n")
-    _ = run_command(command)
-    before = files_in("day")
-
-    write_file("trades.csv", march_trades + december + rows)
-    expect run_command(command).stdout.lines()[2] == "2027-06 REFUSED: a front month is disputed"
-    expect files_in("day") == before
-  })
-}
-
-test "a run that disputes a front month still puts back what the ledger has fixed" with scenarios {
-  with_tool(() => {
-    _ = run_command(command)
-    write_file("day/prices.csv", board_to_march)
-    write_file("trades.csv", tuesday_trades)
-    expect run_command(command).stdout.count("DISPUTED") == 3
-    expect board_text() == full_board
-  })
-}
-
-const chain_with_backups = """
-  month,anchor,backup
-  2027-03,,
-  2027-06,2027-03,
-  2027-09,2027-06,2027-03
-  2027-12,2027-09,2027-06
-
-  """
-
-test "a month falls back on its backup, and keeps that price when a late spread comes"
-    with scenarios {
-  rows = "2027-06,2027-09,-0.25,2\n2027-03,2027-09,-7.00,1\n2027-09,2027-03,7.25,1\n"
-    + "2027-09,2027-12,-1.50,4\n"
-  first_report = """
-    2027-03 published at 4512.50 from own trades
-    2027-06 REFUSED: no spread traded against 2027-03
-    2027-09 published at 4519.75 from spread 2027-03/2027-09 at -7.25
-    2027-12 published at 4521.25 from spread 2027-09/2027-12 at -1.50
-
-    """
-  second_report = """
-    2027-03 already published at 4512.50 from own trades
-    2027-06 published at 4519.25 from spread 2027-03/2027-06 at -6.75
-    2027-09 already published at 4519.75 from spread 2027-03/2027-09 at -7.25
-    2027-12 already published at 4521.25 from spread 2027-09/2027-12 at -1.50
-
-    """
-
-  with_tool(() => {
-    write_file("chain.csv", chain_with_backups)
-    write_file("trades.csv", march_trades + rows)
-    expect run_command(command) == unsettled(first_report)
-    expect board_rows()[1] == "2027-09,4519.75,18079,2027-03,-29,spread 2027-03/2027-09"
-
-    write_file("trades.csv", march_trades + rows + "2027-03,2027-06,-6.75,5\n")
-    expect run_command(command) == CommandResult { stdout: second_report }
-  })
-}
-
-test "a source that fails refuses the month, though its backup would serve" with scenarios {
-  (rows, reason) = each(
-    ("2027-06,2027-09,4512.50,1", "its price would be below one tick"),
-    ("2027-06,2027-09,-9000000000,1", "its price would be too large to write"),
-    (
-      "2027-06,2027-09,1,1\n2027-06,2027-09,1,9223372036854775807",
-      "its total quantity is too large to count",
-    ),
-  )
-
-  with_tool(() => {
-    write_file("chain.csv", chain_with_backups)
-    write_file("trades.csv", march_trades + "2027-03,2027-06,0,1\n2027-03,2027-09,0,1\n" + rows)
-    expect run_command(command).stdout.lines()[2] == "2027-09 REFUSED: {reason}"
-    expect board_rows().size == 2
-  })
-}
-
-test "too large a quantity against a refused anchor is passed over only if there's another source"
-    with scenarios {
-  rows = "2027-06,2027-09,1,1\n2027-06,2027-09,1,9223372036854775807\n2027-03,2027-09,0,1\n"
-  (chain, words) = each(
-    (chain_text, "REFUSED: its total quantity is too large to count"),
-    (chain_with_backups, "published at 4512.50 from spread 2027-03/2027-09 at 0.00"),
-  )
-
-  with_tool(() => {
-    write_file("chain.csv", chain)
-    write_file("trades.csv", march_trades + rows)
-    expect run_command(command).stdout.lines()[2] == "2027-09 {words}"
-  })
-}
-
-test "a published month is still agreed with if its anchor and backup change places"
-    with scenarios {
-  with_tool(() => {
-    _ = run_command(command)
-    write_file(
-      "chain.csv",
-      "month,anchor,backup\n2027-03,,\n2027-06,2027-03,\n2027-09,2027-03,2027-06\n",
-    )
-    write_file("trades.csv", trades_text + "2027-03,2027-09,{each("-1", "9000")},1\n")
-    expect run_command(command) == agreed_with(full_report)
-  })
-}
-
-test "a month falls back on the previous spread, and is disputed once that source is gone"
-    with scenarios {
-  rows = "2027-03,2027-09,-7.00,1\n2027-09,2027-12,-1.50,4\n2027-06,2027-12,-9.00,50\n"
-  first_report = """
-    2027-03 published at 4512.50 from own trades
-    2027-06 published at 4518.50 from previous spread 2027-03/2027-06 at -6.00
-    2027-09 published at 4519.50 from spread 2027-03/2027-09 at -7.00
-    2027-12 published at 4521.00 from spread 2027-09/2027-12 at -1.50
-
-    """
-  last_report = "2027-03 already published at 4512.50 from own trades\n"
-    + "2027-06 DISPUTED: already published at 4518.50 from previous spread 2027-03/2027-06 "
-    + "at -6.00, which these inputs don't give\n"
-    + "2027-09 already published at 4519.50 from spread 2027-03/2027-09 at -7.00\n"
-    + "2027-12 already published at 4521.00 from spread 2027-09/2027-12 at -1.50\n"
-
-  with_tool(() => {
-    write_file("chain.csv", chain_with_backups)
-    write_file("trades.csv", march_trades + rows)
-    write_file("previous.csv", previous_board)
-    expect run_command(with_previous) == CommandResult { stdout: first_report }
-    expect board_rows().has("2027-06,4518.50,18074,2027-03,-24,previous spread 2027-03/2027-06")
-    expect scenarios.read_file("previous.csv") == previous_board
-
-    // The late spread gives the same price, but it isn't the source that the board names.
-    write_file("trades.csv", march_trades + rows + "2027-03,2027-06,-6.00,5\n")
-    expect run_command(with_previous) == agreed_with(first_report)
-    expect run_command(command) == unsettled(last_report)
-  })
-}
-
-test "if every source is passed over, the clerk is told why for each" with scenarios {
-  stdout = "2027-03 published at 4512.50 from own trades\n"
-    + "2027-06 REFUSED: no spread traded against 2027-03; no previous spread against 2027-03\n"
-    + "2027-09 published at 4520.50 from previous spread 2027-03/2027-09 at -8.00\n"
-    + "2027-12 REFUSED: no spread traded against 2027-09; its backup 2027-06 is refused or "
-    + "disputed; no previous spread against 2027-09; no previous spread against 2027-06\n"
-
-  with_tool(() => {
-    write_file("chain.csv", chain_with_backups)
-    write_file("trades.csv", march_trades + "2027-06,2027-09,-0.25,2\n2027-06,2027-12,-2.00,1\n")
-    write_file(
-      "previous.csv",
-      board_header + """
-        2027-03,4500.00,18000,,,own trades
-        2027-09,4508.00,18032,2027-03,-32,spread 2027-03/2027-09
-
-        """,
-    )
-    expect run_command(with_previous) == unsettled(stdout)
-  })
-}
-
-test "--previous rescues neither a front month nor a price below one tick" with scenarios {
-  stdout = """
-    2027-03 published at 1.00 from own trades
-    2027-12 REFUSED: it has no trades
-    2027-06 REFUSED: its price would be below one tick
-    2027-09 REFUSED: its anchor 2027-06 is refused or disputed
-
-    """
-  rows = "2027-03,,1.00,1\n2027-03,2027-06,1.00,1\n2027-06,2027-09,-0.25,2\n"
-
-  with_tool(() => {
-    write_file("chain.csv", "month,anchor\n2027-03,\n2027-12,\n2027-06,2027-03\n2027-09,2027-06\n")
-    write_file("trades.csv", trades_header + rows)
-    write_file("previous.csv", previous_board)
-    expect run_command(with_previous) == unsettled(stdout)
-  })
-}
-
-test "--previous has to be a board at today's tick size, even if no month needs it" with scenarios {
-  half_ticks =
-    "2027-03,4500.0,9000,,,own trades\n2027-06,4506.0,9012,2027-03,-12,spread 2027-03/2027-06\n"
-
-  // December's price is 12 ticks above September's, so a spread of -11 doesn't give it.
-  wrong_spread = previous_board.replace("2027-09,-12,", "2027-09,-11,")
-  (text, problem) = each(
-    (board_header + half_ticks, "line 2: {damaged_row}"),
-    (wrong_spread, "line 6: {damaged_row}"),
-    ("", "the header has no month column"),
-    (trades_text, "the header has no ticks column"),
-  )
-
-  with_tool(() => {
-    expect run_command(with_previous) == stopped(2, "previous.csv: no such file or folder")
-    write_file("previous.csv", text)
-    expect run_command(with_previous) == stopped(2, "previous.csv: {problem}")
-    expect board_text() is none
-
-    write_file("previous.csv", board_header)
-    expect run_command(with_previous) == CommandResult { stdout: full_report }
-  })
-}
-
-test "a board with previous spreads serves as the next day's --previous" with scenarios {
-  stdout = """
-    2027-03 published at 100.00 from own trades
-    2027-06 published at 106.00 from previous spread 2027-03/2027-06 at -6.00
-    2027-09 published at 108.00 from previous spread 2027-06/2027-09 at -2.00
-
-    """
-
-  with_tool(() => {
-    write_file("trades.csv", march_trades)
-    write_file("previous.csv", previous_board)
-    expect run_command(with_previous).exit_code == 0
-
-    write_file("trades.csv", trades_header + "2027-03,,100,1\n")
-    expect run_command("{command_with(board: "next")} --previous day/prices.csv")
-      == CommandResult { stdout }
   })
 }
 
