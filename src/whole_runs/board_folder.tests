@@ -7,7 +7,7 @@ import ../main { with_tool }
 import ../samples { board_header }
 import ./helpers {
   agreed_with, board_text, board_to_march, command, command_with, files_in, full_board, full_report,
-  tuesday_trades,
+  stopped, trades_header, tuesday_trades,
 }
 
 test "a board's path may end in /., whether or not its folder exists" with scenarios {
@@ -20,6 +20,20 @@ test "a board's path may end in /., whether or not its folder exists" with scena
     expect run_command(dotted) == CommandResult { stdout: full_report }
     expect scenarios.read_file("{folder}prices.csv") == full_board
     expect run_command(each(dotted, command_with(board: path))) == agreed_with(full_report)
+  })
+}
+
+test "a board's path that names a file exits with 3, but only if the inputs are sound"
+    with scenarios {
+  with_tool(() => {
+    write_file("day", "This is a file.\n")
+    write_file("chain.csv", "month,anchor\n2027-03,\n")
+    expect run_command(command) == stopped(2, "trades.csv: line 4: 2027-06 isn't in the chain")
+
+    write_file("trades.csv", trades_header + "2027-03,,4512.25,30\n")
+    finished = run_command(command)
+    expect finished.exit_code == 3 and finished.stdout == ""
+    expect finished.stderr.contains("it isn't a folder")
   })
 }
 

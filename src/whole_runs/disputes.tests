@@ -4,8 +4,8 @@ import ../main { with_tool }
 import ../samples { board_header }
 import ./helpers {
   agreed_with, board_text, board_to_march, command, command_with, files_in, full_board, full_report,
-  march_trades, trades_header, trades_moving_september, trades_text, tuesday_trades, two_months,
-  unsettled,
+  march_trades, stopped, trades_header, trades_moving_september, trades_text, tuesday_trades,
+  two_months, unsettled,
 }
 
 test "other trades don't change a published price" with scenarios {
@@ -117,5 +117,48 @@ test "a run that disputes a front month still puts back what the ledger has fixe
     write_file("trades.csv", tuesday_trades)
     expect run_command(command).stdout.count("DISPUTED") == 3
     expect board_text() == full_board
+  })
+}
+
+test "a front month that only the ledger has can be disputed, and holds back new prices"
+    with scenarios {
+  chain = "month,anchor\n2027-03,\n2027-06,2027-03\n2027-09,2027-06\n2027-12,\n2028-03,2027-03\n"
+  rows = """
+    2027-03,,100,1
+    2027-03,2027-06,-2,1
+    2027-06,2027-09,500,1
+    2027-03,2028-03,-8,1
+    2027-03,2028-03,-8,9223372036854775807
+
+    """
+  shown = board_header + "2027-03,100,100,,,own trades\n"
+  ledger = shown + """
+    2027-12,110,110,,,own trades
+    2027-06,102,102,2027-03,-2,spread 2027-03/2027-06
+
+    """
+  stdout = """
+    2027-03 already published at 100 from own trades
+    2027-12 DISPUTED: already published at 110 from own trades, which these inputs don't give
+    2027-06 already published at 102 from spread 2027-03/2027-06 at -2
+    2028-03 REFUSED: a front month is disputed
+    2027-09 REFUSED: a front month is disputed
+
+    """
+
+  with_tool(() => {
+    write_file("chain.csv", chain)
+    write_file("trades.csv", trades_header + rows)
+    write_file("day/prices.csv", shown)
+    write_file("day/prices.ledger", ledger)
+    expect run_command(command_with(tick: "1")) == unsettled(stdout)
+    expect files_in("day") == [ledger, ledger]
+
+    // An edit that the ledger doesn't bear out is neither built on nor undone.
+    edited = board_header + "2027-03,101,101,,,own trades\n"
+    write_file("day/prices.csv", edited)
+    expect run_command(command_with(tick: "1"))
+      == stopped(2, "day/prices.csv: it doesn't match prices.ledger")
+    expect files_in("day") == [edited, ledger]
   })
 }

@@ -79,6 +79,43 @@ test "too large a quantity against a refused anchor is passed over only if there
   })
 }
 
+test "against one refused anchor, too large a quantity refuses only the month with no backup"
+    with scenarios {
+  chain = """
+    month,anchor,backup
+    2027-03,,
+    2027-06,2027-03,
+    2027-09,2027-06,
+    2027-12,2027-06,2027-03
+    2028-03,2027-03,
+
+    """
+  rows = """
+    2027-03,,100,1
+    2027-06,2027-09,-1,1
+    2027-06,2027-09,-1,9223372036854775807
+    2027-06,2027-12,-2,1
+    2027-06,2027-12,-2,9223372036854775807
+    2027-03,2027-12,-4,1
+    2027-03,2028-03,-9000000000,1
+
+    """
+  stdout = """
+    2027-03 published at 100 from own trades
+    2027-06 REFUSED: no spread traded against 2027-03
+    2028-03 REFUSED: its price would be too large to write
+    2027-09 REFUSED: its total quantity is too large to count
+    2027-12 published at 104 from spread 2027-03/2027-12 at -4
+
+    """
+
+  with_tool(() => {
+    write_file("chain.csv", chain)
+    write_file("trades.csv", trades_header + rows)
+    expect run_command("{command_with(tick: "1")} --workers 2") == unsettled(stdout)
+  })
+}
+
 test "a month falls back on the previous spread, and is disputed once that source is gone"
     with scenarios {
   rows = "2027-03,2027-09,-7.00,1\n2027-09,2027-12,-1.50,4\n2027-06,2027-12,-9.00,50\n"
@@ -107,6 +144,29 @@ test "a month falls back on the previous spread, and is disputed once that sourc
     write_file("trades.csv", march_trades + rows + "2027-03,2027-06,-6.00,5\n")
     expect run_command(with_previous) == agreed_with(first_report)
     expect run_command(command) == unsettled(last_report)
+  })
+}
+
+test "the previous spread against the backup is the last resort" with scenarios {
+  // The space before backup is dropped.
+  chain = "month,anchor, backup\n2027-03,,\n2027-06,2027-03,\n2027-09,2027-06,2027-03\n"
+  previous = board_header + """
+    2027-03,4500.00,18000,,,own trades
+    2027-09,4511.25,18045,2027-03,-45,spread 2027-03/2027-09
+
+    """
+  stdout = """
+    2027-03 published at 4520.00 from own trades
+    2027-06 published at 4526.00 from spread 2027-03/2027-06 at -6.00
+    2027-09 published at 4531.25 from previous spread 2027-03/2027-09 at -11.25
+
+    """
+
+  with_tool(() => {
+    write_file("chain.csv", chain)
+    write_file("trades.csv", trades_header + "2027-03,,4520.00,10\n2027-03,2027-06,-6.00,2\n")
+    write_file("previous.csv", previous)
+    expect run_command(with_previous) == CommandResult { stdout }
   })
 }
 

@@ -2,8 +2,28 @@
 import server/scenarios { CommandResult, run_command, write_file }
 import ../main { with_tool }
 import ./helpers {
-  board_text, board_to_june, command, full_report, needs_price, stopped, trades_header, trades_text,
-  unsettled, with_previous,
+  board_text, board_to_june, command, command_with, full_report, needs_price, stopped,
+  trades_header, trades_text, unsettled, with_previous,
+}
+
+test "a spreadsheet's files are read, with their columns in any order" with scenarios {
+  chain = "\u{feff}anchor,comment,month\r\n2027-06,expiring,2027-03\r\n,,\r\n,lead,2027-06\r\n"
+    + "2027-06,,2027-09\r\n"
+  trades = "quantity,price,against,month,trader\r\n1,110.5,,2027-06,A1\r\n"
+    + "1,110.53125,,2027-06,B2\r\n,,,,\r\n2,0.25,2027-06,2027-03,A1\r\n"
+    + "2,0.28125,2027-06,2027-03,B2\r\n3,0.5,2027-09,2027-06,\"C3, late\"\r\n"
+  stdout = """
+    2027-06 published at 110.53125 from own trades
+    2027-03 published at 110.81250 from spread 2027-06/2027-03 at -0.28125
+    2027-09 published at 110.03125 from spread 2027-06/2027-09 at 0.50000
+
+    """
+
+  with_tool(() => {
+    write_file("chain.csv", chain)
+    write_file("trades.csv", trades)
+    expect run_command(command_with(tick: "0.03125")) == CommandResult { stdout }
+  })
 }
 
 test "a misspelled backup column is refused, and not taken for an extra one" with scenarios {

@@ -120,3 +120,29 @@ test "a spread whose second month was left out is refused outside the window too
     expect board_text() is none
   })
 }
+
+test "mistakes outside the window are skipped, apart from a price at zero or below" with scenarios {
+  // The first row is between two ticks, and the last is a spread of a month against itself.
+  first_rows = timed_header + "2027-03,,4470.10,200,09:30:00\n"
+  last_rows = """
+    2027-03,,4512.25,30,14:59:41
+    2027-03,2027-06,-6.75,5,14:59:50
+    2027-03,2027-03,0,3,15:00:00
+
+    """
+  stdout = """
+    2027-03 published at 4512.25 from own trades
+    2027-06 published at 4519.00 from spread 2027-03/2027-06 at -6.75
+
+    """
+
+  with_tool(() => {
+    write_file("chain.csv", two_months)
+    write_file("trades.csv", first_rows + "2027-04,,4480.00,7,10:00:00\n" + last_rows)
+    expect run_command("{with_window} --lots 245") == CommandResult { stdout }
+
+    write_file("trades.csv", first_rows + "2027-03,,-9.00,7,10:00:00\n" + last_rows)
+    expect run_command("{with_window} --lots 245")
+      == stopped(2, "trades.csv: line 3: {needs_price}")
+  })
+}
