@@ -5,6 +5,7 @@ import io
 import system
 import ./board_file
 import ./chain as chains
+import ./day { Day }
 import ./input { Problem }
 import ./prices { TickSize }
 import ./report
@@ -16,7 +17,7 @@ import ./window { Window }
 claim before board_file.load(_, _) { io.Folder.lock returned _ and board_file.load never called }
 
 claim before board_file.save(_, saved) {
-  any board_file.load(_, _) returned earlier { earlier.entries.is_prefix_of(saved.entries) }
+  any board_file.load(_, _) returned loaded { loaded.entries.is_prefix_of(saved.entries) }
 }
 
 claim never uses files except [
@@ -57,6 +58,17 @@ fn read_file<T: Owned>(file: cli.File, parse: fn(Str) -> T fails Problem) -> T {
   parse(text) catch problem { fail Failure.bad_input("{file.text()}: {problem.message}") }
 }
 
+fn read_day(options: Options) -> Day {
+  tick = options.tick
+  chain = read_file(options.chain, text => chains.read(text))
+  trades = read_file(
+    options.trades,
+    text => trade_files.read(text, chain, tick, options.lots, options.window),
+  )
+  previous = options.previous.map(file => read_file(file, text => board_file.parse(text, tick)))
+  Day { chain, trades, previous, tick }
+}
+
 // Unlike `open_to_edit`, this syncs the folder's name, which a run that was killed may not have.
 fn open_if_there(path: Path) -> io.Folder? {
   if io.exists(path) { io.Folder.open_or_create(path) } else { none }
@@ -65,34 +77,25 @@ fn open_if_there(path: Path) -> io.Folder? {
 // Returns whether every month is settled. Every input is checked before anything is published.
 fn run(options: Options) -> Bool {
   // No month is worked on unless the trades have the total that the clerk gave.
-  claim before settlement.run(_, _, trades, _, _, _) {
-    if options.lots is some(lots) { trades.has_total(lots) }
+  claim before settlement.run(_, day, _) {
+    if options.lots is some(lots) { day.trades.has_total(lots) }
   }
 
   // The trades are read with the clerk's window, if any.
   claim before trade_files.read(_, _, _, _, window) { window == options.window }
 
   // The workers get an earlier day's board just when the clerk named one.
-  claim before settlement.run(_, _, _, previous, _, _) {
-    (previous is none) == (options.previous is none)
-  }
+  claim before settlement.run(_, day, _) { (day.previous is none) == (options.previous is none) }
 
   // The run keeps to the folder that's there now, even if it's moved while the inputs are read.
   // Making a new one, or reporting one that can't be opened, waits until they've been checked.
   path = options.board.path()
   existing = open_if_there(path) catch _ { none }
 
-  tick = options.tick
-  chain = read_file(options.chain, text => chains.read(text))
-  trades = read_file(
-    options.trades,
-    text => trade_files.read(text, chain, tick, options.lots, options.window),
-  )
-  previous = options.previous.map(file => read_file(file, text => board_file.parse(text, tick)))
-
+  day = read_day(options)
   outcomes = {
     folder = existing else io.Folder.open_or_create(path)
-    settlement.run(folder, chain, trades, previous, tick, options.workers)
+    settlement.run(folder, day, options.workers)
   } catch e {
     fail match e {
       Problem(problem) => Failure.bad_input("{options.board.text()}/{problem.message}")
@@ -100,7 +103,7 @@ fn run(options: Options) -> Bool {
     }
   }
 
-  lines = outcomes.map(((link, outcome)) => report.line(link, outcome, tick))
+  lines = outcomes.map(((link, outcome)) => report.line(link, outcome, day.tick))
   io.write_stdout(lines.join("")) catch e {
     fail Failure.cut_short("the board is saved, but the report was lost: {e}")
   }

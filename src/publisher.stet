@@ -14,9 +14,8 @@ pub fn publish(quote: Quote) -> Verdict { mailbox.call(Inbox, quote) }
 pub fn serve(folder: io.Folder, take board: Board) {
   // A save only ever adds to the board that this began with, and to every earlier save.
   claim before board_file.save(_, saved) {
-    board.entries.is_prefix_of(saved.entries) and every board_file.save(_, earlier) returned _ {
-      earlier.entries.is_prefix_of(saved.entries)
-    }
+    board.entries.is_prefix_of(saved.entries)
+      and every board_file.save(_, older) returned _ { older.entries.is_prefix_of(saved.entries) }
   }
 
   // No worker hears that a price is published until it has been saved.

@@ -8,7 +8,7 @@ import ./average
 import ./board { Board, Entry, Quote, Source }
 import ./board_file
 import ./chain { Chain, Link }
-import ./prices { TickSize }
+import ./day { Day }
 import ./publisher { Inbox }
 import ./sources { Offer }
 import ./trades { Market, Trades }
@@ -70,63 +70,45 @@ fn Progress.outcome_of(self, month: YearMonth) -> Outcome? { @outcomes.get(month
 
 // Settles each month onto the board in `folder`, and returns the outcomes in the chain's order.
 // If this fails, the prices that it has published stay, and another run can finish the job.
-// `previous` is an earlier day's board, whose spreads are the last resort.
-pub fn run(
-  folder: io.Folder,
-  chain: Chain,
-  trades: Trades,
-  previous: Board?,
-  tick: TickSize,
-  workers: WorkerCount,
-) -> List<(Link, Outcome)> {
+pub fn run(folder: io.Folder, day: Day, workers: WorkerCount) -> List<(Link, Outcome)> {
   _lock = folder.lock()
-  earlier = board_file.load(folder, tick)
+  loaded = board_file.load(folder, day.tick)
 
   // A run that was cut off may have left a file that can be read but isn't on the disk yet.
-  board_file.save(folder, earlier)
+  board_file.save(folder, loaded)
 
   with Inbox = mailbox.new() {
-    (_, outcomes) = tasks.all(
-      () => publisher.serve(folder, earlier),
-      () => run_workers(chain, trades, previous, earlier, workers),
-    )
+    (_, outcomes) =
+      tasks.all(() => publisher.serve(folder, loaded), () => run_workers(day, loaded, workers))
 
     outcomes
   }
 }
 
 // Closes the inbox once every month has an outcome, which ends the board's task.
-fn run_workers(
-  chain: Chain,
-  trades: Trades,
-  previous: Board?,
-  earlier: Board,
-  workers: WorkerCount,
-) -> List<(Link, Outcome)> {
+// `loaded` is today's board, as it was when the run began.
+fn run_workers(day: Day, loaded: Board, workers: WorkerCount) -> List<(Link, Outcome)> {
   // A new price is only asked for if these trades give every front month that's on the board.
   claim before publisher.publish(quote) {
-    earlier.find(quote.month) is not none or gives_front_months(trades, chain, earlier)
+    loaded.find(quote.month) is not none or gives_front_months(day.trades, day.chain, loaded)
   }
 
   // This is known before any worker starts, so it doesn't matter which month is reached first.
-  is_front_disputed = chain.links.any(link => is_disputed_front_month(link, trades, earlier))
+  is_front_disputed = day.chain.links.any(link => is_disputed_front_month(link, day.trades, loaded))
 
-  with Agenda = Progress { chain } {
-    tasks.each_index(
-      min(workers, chain.links.size),
-      _ => work(trades, previous, earlier, is_front_disputed),
-    )
+  with Agenda = Progress { chain: day.chain } {
+    tasks.each_index(min(workers, day.chain.links.size), _ => work(day, loaded, is_front_disputed))
     Inbox.close()
 
-    chain.links.map(link => {
+    day.chain.links.map(link => {
       (link, Agenda.outcome_of(link.month) else panic("the workers finish every month"))
     })
   }
 }
 
-fn is_disputed_front_month(link: Link, trades: Trades, earlier: Board) -> Bool {
+fn is_disputed_front_month(link: Link, trades: Trades, loaded: Board) -> Bool {
   if link.anchor is not none { return false }
-  Entry { quote, .. } = earlier.find(link.month) else return false
+  Entry { quote, .. } = loaded.find(link.month) else return false
   published = Offer { source: quote.source, finding: :ticks(quote.ticks) }
   not sources.offers_for(link, trades, none).has(published)
 }
@@ -143,13 +125,13 @@ spec fn gives_front_months(trades: Trades, chain: Chain, board: Board) -> Bool {
   }
 }
 
-fn work(trades: Trades, previous: Board?, earlier: Board, is_front_disputed: Bool) {
+fn work(day: Day, loaded: Board, is_front_disputed: Bool) {
   // Each month is settled from its own sources, and is given its own outcome.
   claim before settle(month, offers, entry, was_told) {
     last Agenda.start_next returned some(link)
       and link.month == month
-      and offers == sources.offers_for(link, trades, previous)
-      and entry == earlier.find(month)
+      and offers == sources.offers_for(link, day.trades, day.previous)
+      and entry == loaded.find(month)
       and was_told == is_front_disputed
   }
 
@@ -157,16 +139,22 @@ fn work(trades: Trades, previous: Board?, earlier: Board, is_front_disputed: Boo
 
   while Agenda.start_next() is some(link) {
     // The trades are averaged on another core, which needn't wait for any anchor.
-    offers = cores.compute(() => sources.offers_for(link, trades, previous)) else fail NoAnswer {}
-    outcome = settle(link.month, offers, earlier.find(link.month), is_front_disputed)
+    offers = cores.compute(() => sources.offers_for(link, day.trades, day.previous))
+      else fail NoAnswer {}
+    outcome = settle(link.month, offers, loaded.find(link.month), is_front_disputed)
     Agenda.finish(link.month, outcome)
   }
 }
 
-fn settle(month: YearMonth, offers: [Offer], earlier: Entry?, is_front_disputed: Bool) -> Outcome {
+fn settle(
+  month: YearMonth,
+  offers: [Offer],
+  published: Entry?,
+  is_front_disputed: Bool,
+) -> Outcome {
   // The board is asked at most once: for the first source that can serve, or the one that it names.
   claim before publisher.publish(quote) {
-    publisher.publish never called and match earlier {
+    publisher.publish never called and match published {
       none => not is_front_disputed and is_first_choice(quote, month, offers)
       some(entry) =>
         quote.month == month and quote.source == entry.quote.source and is_borne_out(quote, offers)
@@ -180,7 +168,7 @@ fn settle(month: YearMonth, offers: [Offer], earlier: Entry?, is_front_disputed:
       :kept(entry) => entry.quote.month == month
         and is_borne_out(entry.quote, offers)
         and publisher.publish returned :refused(:already_published(entry))
-      :disputed(entry) => (earlier == entry and is_contradicted(entry.quote, offers))
+      :disputed(entry) => (published == entry and is_contradicted(entry.quote, offers))
         or any publisher.publish(quote) returned :refused(:already_published(entry)) {
           quote != entry.quote
         }
@@ -189,15 +177,15 @@ fn settle(month: YearMonth, offers: [Offer], earlier: Entry?, is_front_disputed:
   }
 
   // A published month is judged by the source that the board names, even if a better one has come.
-  eligible = match earlier {
+  eligible = match published {
     some(entry) => offers.filter(offer => offer.source == entry.quote.source)
     none => copy offers
   }
 
-  is_held_back = is_front_disputed and earlier is none
+  is_held_back = is_front_disputed and published is none
   quote = choose_quote(month, eligible) catch Reason(reason) {
     if is_held_back and reason is not :passed_over(_) { return :refused(:front_month_disputed) }
-    return if earlier is some(entry) { :disputed(entry) } else { :refused(reason) }
+    return if published is some(entry) { :disputed(entry) } else { :refused(reason) }
   }
 
   if is_held_back { return :refused(:front_month_disputed) }

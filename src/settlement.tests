@@ -21,18 +21,29 @@ const september_row = "2027-09,97,97,2027-06,5,spread 2027-06/2027-09"
 const december_row = "2027-12,109,109,2027-03,-9,spread 2027-03/2027-12"
 const all_rows: List<Text> = [march_row, june_row, september_row, december_row]
 
-fn run_with(
-  rows: Str,
-  workers: WorkerCount = 4,
-  links: Str = chain_text,
-  previous: Board? = none,
-) -> Map<YearMonth, Outcome> {
+// `rows` are the trades and `links` is the chain's file. The tick size is 1.
+fn day_with(rows: Str, links: Str = chain_text, previous: Board? = none) -> Day {
   chain = chains.read(links)
   trades = trade_files.read("month,against,price,quantity\n{rows}", chain, 1)
-  Map.of(
-    run(io.Folder.open_or_create("day"), chain, trades, previous, 1, workers),
-    ((link, outcome)) => (link.month, outcome),
-  )
+  Day { chain, trades, previous, tick: 1 }
+}
+
+fn run_day(day: Day, workers: WorkerCount = 4) -> Map<YearMonth, Outcome> {
+  outcomes = run(io.Folder.open_or_create("day"), day, workers)
+  Map.of(outcomes, ((link, outcome)) => (link.month, outcome))
+}
+
+fn run_with(rows: Str, links: Str = chain_text) -> Map<YearMonth, Outcome> {
+  run_day(day_with(rows, links))
+}
+
+// Runs the day through crashes and a failing disk, and then cuts the power.
+fn run_through_faults(day: Day, workers: WorkerCount = 4) {
+  simulate(() => sim.with_crashes(() => {
+    _ = run_day(day, workers) catch e { expect e is io.Error(_) }
+  }))
+
+  Disk.restart(Sim.below(9))
 }
 
 fn visible_rows() -> List<Text> {
@@ -54,7 +65,7 @@ fn is_board_sound() -> Bool {
 }
 
 test "every month is settled, by any number of workers" {
-  outcomes = run_with(all_trades, workers: each(1, 2, 3, Int.max_value()))
+  outcomes = run_day(day_with(all_trades), workers: each(1, 2, 3, Int.max_value()))
   expect outcomes.all((_, outcome) => outcome is :published(_))
   expect visible_rows().sorted() == all_rows
 }
@@ -106,18 +117,14 @@ test "a published month is disputed if a later chain gives it another anchor" {
 
 test "a published month stays when a later chain leaves it out, whatever fails" {
   _ = run_with(march_trade + june_trade + september_trade)
-  earlier_rows: List<Text> = [march_row, june_row, september_row]
+  first_rows: List<Text> = [march_row, june_row, september_row]
 
-  links = "month,anchor\n2027-03,\n2027-12,2027-03\n"
+  later = day_with(march_trade + december_trade, "month,anchor\n2027-03,\n2027-12,2027-03\n")
   always(
-    () => visible_rows().first_items(3) == earlier_rows,
+    () => visible_rows().first_items(3) == first_rows,
     () => {
-      simulate(() => sim.with_crashes(() => {
-        _ = run_with(march_trade + december_trade, links: links) catch e { expect e is io.Error(_) }
-      }))
-
-      Disk.restart(Sim.below(9))
-      expect run_with(march_trade + december_trade, links: links).keys() == [march, december]
+      run_through_faults(later)
+      expect run_day(later).keys() == [march, december]
     },
   )
 
@@ -127,11 +134,7 @@ test "a published month stays when a later chain leaves it out, whatever fails" 
 test "at no step does a derived month precede its anchor, whatever fails" {
   workers = each(1, 4)
   always(is_board_sound, () => {
-    simulate(() => sim.with_crashes(() => {
-      _ = run_with(all_trades, workers) catch e { expect e is io.Error(_) }
-    }))
-
-    Disk.restart(Sim.below(9))
+    run_through_faults(day_with(all_trades), workers)
     survivors = visible_rows()
     expect run_with(all_trades).all((_, outcome) => outcome.is_settled())
     expect visible_rows()[..survivors.size] == survivors
@@ -215,27 +218,28 @@ fn anchor_of(months: [TwoDays], i: Int) -> Int? {
   if choice < i { choice + 1 } else { none }
 }
 
-fn run_day(months: [TwoDays], day: Int, workers: WorkerCount) -> Map<YearMonth, Outcome> {
+// `index` is 0 for the first day, and 1 for the second.
+fn one_day(months: [TwoDays], index: Int) -> Day {
   var links = "month,anchor\n", rows = ""
   for i in List.filled_by(months.size, i => i).sorted_by(i => months[i].row_key) {
     link = "{month_cell(i + 1)},{month_cell(anchor_of(months, i))}"
     links.add("{link}\n")
-    ticks = months[i].ticks[day] else continue
+    ticks = months[i].ticks[index] else continue
     rows.add("{link},{ticks},1\n")
   }
 
-  run_with(rows, workers, links)
+  day_with(rows, links)
 }
 
 test "a run that disputes a front month fixes no new price, whatever the order or the workers" (
   months: [TwoDays; 5],
   workers: FewWorkers,
 ) {
-  _ = run_day(months, 0, workers)
+  _ = run_day(one_day(months, 0), workers)
   first_ledger = Fs.files["day/prices.ledger"]
   first_rows = visible_rows()
 
-  outcomes = simulate(only: [], () => run_day(months, 1, workers))
+  outcomes = simulate(only: [], () => run_day(one_day(months, 1), workers))
   disputes_front_month = outcomes.any((month, outcome) => {
     outcome is :disputed(_) and anchor_of(months, month.month - 1) is none
   })
@@ -286,8 +290,8 @@ const fallback_rows: List<Text> = [
   "2028-03,122,122,2027-12,-20,previous spread 2027-12/2028-03",
 ]
 
-fn run_fallbacks(workers: WorkerCount) -> Map<YearMonth, Outcome> {
-  run_with(fallback_trades, workers, fallback_chain, board_file.parse(fallback_previous, 1))
+fn fallback_day() -> Day {
+  day_with(fallback_trades, fallback_chain, board_file.parse(fallback_previous, 1))
 }
 
 fn is_fallback_board_sound() -> Bool { fallback_rows.starts_with(visible_rows()) }
@@ -295,12 +299,8 @@ fn is_fallback_board_sound() -> Bool { fallback_rows.starts_with(visible_rows())
 test "each month gets the same source with any number of workers, whatever fails" {
   workers = each(1, 6)
   always(is_fallback_board_sound, () => {
-    simulate(() => sim.with_crashes(() => {
-      _ = run_fallbacks(workers) catch e { expect e is io.Error(_) }
-    }))
-
-    Disk.restart(Sim.below(9))
-    expect run_fallbacks(3).count((_, outcome) => outcome.is_settled()) == 5
+    run_through_faults(fallback_day(), workers)
+    expect run_day(fallback_day(), 3).count((_, outcome) => outcome.is_settled()) == 5
   })
 
   expect visible_rows() == fallback_rows
@@ -308,7 +308,7 @@ test "each month gets the same source with any number of workers, whatever fails
 
 test "runs at once agree on each month's source, and just one publishes it" {
   runs = always(is_fallback_board_sound, () => {
-    simulate(only: [], () => tasks.map([2, 3, 6], workers => run_fallbacks(workers)))
+    simulate(only: [], () => tasks.map([2, 3, 6], workers => run_day(fallback_day(), workers)))
   })
 
   expect visible_rows() == fallback_rows
@@ -318,10 +318,7 @@ test "runs at once agree on each month's source, and just one publishes it" {
 
 // Stands in for the board's task, and holds its answers until every worker is waiting. Returns the
 // months, by number, whose quotes were waiting together in each round.
-fn rounds_of_quotes(links: Str, rows: Str, workers: WorkerCount) -> List<List<Int>> {
-  chain = chains.read(links)
-  trades = trade_files.read("month,against,price,quantity\n{rows}", chain, 1)
-
+fn rounds_of_quotes(day: Day, workers: WorkerCount) -> List<List<Int>> {
   with Inbox = mailbox.new() {
     (rounds, _) = tasks.all(
       () => {
@@ -336,7 +333,7 @@ fn rounds_of_quotes(links: Str, rows: Str, workers: WorkerCount) -> List<List<In
 
         found
       },
-      () => run_workers(chain, trades, none, Board.new(1), workers),
+      () => run_workers(day, Board.new(1), workers),
     )
 
     rounds
@@ -350,15 +347,15 @@ test "as many months are worked on at once as there are workers" {
     rows.add("{month_cell(month)},,100,1\n")
   }
 
+  day = day_with(rows, links)
   simulate(only: [], () => {
-    expect rounds_of_quotes(links, rows, 1) == [[1], [2], [3], [4], [5]]
-    expect rounds_of_quotes(links, rows, 2) == [[1, 2], [3, 4], [5]]
-    expect rounds_of_quotes(links, rows, 4) == [[1, 2, 3, 4], [5]]
-    expect rounds_of_quotes(links, rows, 64) == [[1, 2, 3, 4, 5]]
+    expect rounds_of_quotes(day, 1) == [[1], [2], [3], [4], [5]]
+    expect rounds_of_quotes(day, 2) == [[1, 2], [3, 4], [5]]
+    expect rounds_of_quotes(day, 4) == [[1, 2, 3, 4], [5]]
+    expect rounds_of_quotes(day, 64) == [[1, 2, 3, 4, 5]]
   })
 }
 
 test "months with one anchor are worked on together, once the board has answered for it" {
-  expect simulate(only: [], () => rounds_of_quotes(chain_text, all_trades, 4))
-    == [[3], [6, 12], [9]]
+  expect simulate(only: [], () => rounds_of_quotes(day_with(all_trades), 4)) == [[3], [6, 12], [9]]
 }
