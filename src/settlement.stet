@@ -88,29 +88,36 @@ pub fn run(folder: io.Folder, day: Day, workers: WorkerCount) -> List<(Link, Out
 // Closes the inbox once every month has an outcome, which ends the board's task.
 // `loaded` is today's board, as it was when the run began.
 fn run_workers(day: Day, loaded: Board, workers: WorkerCount) -> List<(Link, Outcome)> {
-  // A new price is only asked for if these trades give every front month that's on the board.
+  // Only a new price is asked for, and only if these trades give every front month on the board.
   claim before publisher.publish(quote) {
-    loaded.find(quote.month) is not none or gives_front_months(day.trades, day.chain, loaded)
+    loaded.find(quote.month) is none and gives_front_months(day.trades, day.chain, loaded)
   }
 
-  // This is known before any worker starts, so it doesn't matter which month is reached first.
-  is_front_disputed = day.chain.links.any(link => is_disputed_front_month(link, day.trades, loaded))
-
+  links = day.chain.links
   with Agenda = Progress { chain: day.chain } {
-    tasks.each_index(min(workers, day.chain.links.size), _ => work(day, loaded, is_front_disputed))
+    // This is known before any worker starts, so it doesn't matter which month is reached first.
+    is_front_disputed = disputes_front_month(day, loaded)
+    tasks.each_index(min(workers, links.size), _ => work(day, loaded, is_front_disputed))
     Inbox.close()
 
-    day.chain.links.map(link => {
+    links.map(link => {
       (link, Agenda.outcome_of(link.month) else panic("the workers finish every month"))
     })
   }
 }
 
-fn is_disputed_front_month(link: Link, trades: Trades, loaded: Board) -> Bool {
-  if link.anchor is not none { return false }
-  Entry { quote, .. } = loaded.find(link.month) else return false
-  published = Offer { source: quote.source, finding: :ticks(quote.ticks) }
-  not sources.offers_for(link, trades, none).has(published)
+// A front month has no anchor to wait for, so it can be judged before there are any workers.
+fn disputes_front_month(day: Day, loaded: Board) -> Bool {
+  claim if succeeds and not result { gives_front_months(day.trades, day.chain, loaded) }
+
+  for link in day.chain.links {
+    if link.anchor is none and loaded.find(link.month) is some(entry) {
+      offers = sources.offers_for(link, day.trades, day.previous)
+      if judge(entry, offers) is :disputed(_) { return true }
+    }
+  }
+
+  false
 }
 
 // Whether each of the chain's front months that's on the board is at the average of its own trades.
@@ -126,78 +133,102 @@ spec fn gives_front_months(trades: Trades, chain: Chain, board: Board) -> Bool {
 }
 
 fn work(day: Day, loaded: Board, is_front_disputed: Bool) {
-  // Each month is settled from its own sources, and is given its own outcome.
-  claim before settle(month, offers, entry, was_told) {
+  // Each month is worked out from its own sources.
+  claim before judge(entry, offers) {
+    last Agenda.start_next returned some(link)
+      and offers == sources.offers_for(link, day.trades, day.previous)
+      and loaded.find(link.month) == entry
+  }
+
+  claim before hold_back(month, offers) {
     last Agenda.start_next returned some(link)
       and link.month == month
       and offers == sources.offers_for(link, day.trades, day.previous)
-      and entry == loaded.find(month)
-      and was_told == is_front_disputed
   }
 
-  claim before Agenda.finish(month, outcome) { last settle(month, _, _, _) returned outcome }
+  claim before publish_new(month, offers) {
+    last Agenda.start_next returned some(link)
+      and link.month == month
+      and offers == sources.offers_for(link, day.trades, day.previous)
+  }
+
+  // Each month is given its own outcome, and is only held back if it's new and there's a dispute.
+  claim before Agenda.finish(month, outcome) {
+    match loaded.find(month) {
+      some(entry) => last judge(entry, _) returned outcome
+      none if is_front_disputed => last hold_back(month, _) returned outcome
+      none => last publish_new(month, _) returned outcome
+    }
+  }
 
   while Agenda.start_next() is some(link) {
     // The trades are averaged on another core, which needn't wait for any anchor.
     offers = cores.compute(() => sources.offers_for(link, day.trades, day.previous))
       else fail NoAnswer {}
-    outcome = settle(link.month, offers, loaded.find(link.month), is_front_disputed)
+
+    outcome = match loaded.find(link.month) {
+      some(entry) => judge(entry, offers)
+      none if is_front_disputed => hold_back(link.month, offers)
+      none => publish_new(link.month, offers)
+    }
+
     Agenda.finish(link.month, outcome)
   }
 }
 
-fn settle(
-  month: YearMonth,
-  offers: [Offer],
-  published: Entry?,
-  is_front_disputed: Bool,
-) -> Outcome {
-  // The board is asked at most once: for the first source that can serve, or the one that it names.
-  claim before publisher.publish(quote) {
-    publisher.publish never called and match published {
-      none => not is_front_disputed and is_first_choice(quote, month, offers)
-      some(entry) =>
-        quote.month == month and quote.source == entry.quote.source and is_borne_out(quote, offers)
-    }
+// A published month is judged by the source that the board names, even if a better one has come.
+fn judge(entry: Entry, offers: [Offer]) -> Outcome {
+  // Its price is kept just when this run finds the same source and the same ticks.
+  claim if succeeds {
+    (result == :kept(entry) and is_borne_out(entry.quote, offers))
+      or (result == :disputed(entry) and is_contradicted(entry.quote, offers))
   }
 
-  // An earlier price is kept only if this run finds the same source and the same ticks.
+  claim never uses publisher.publish
+
+  Quote { source, ticks, .. } = entry.quote
+  still_holds = offers.has(Offer { source, finding: :ticks(ticks) })
+    and (source.anchor() is not some(anchor) or wait_for_outcome(anchor).is_settled())
+
+  if still_holds { :kept(entry) } else { :disputed(entry) }
+}
+
+// Publishes a month that isn't on the board, or says why it can't be.
+fn publish_new(month: YearMonth, offers: [Offer]) -> Outcome {
+  // The board is asked at most once, for the first source that can serve.
+  claim before publisher.publish(quote) {
+    publisher.publish never called and is_first_choice(quote, month, offers)
+  }
+
   claim if succeeds {
     match result {
       :published(entry) => publisher.publish returned :published(entry)
-      :kept(entry) => entry.quote.month == month
-        and is_borne_out(entry.quote, offers)
-        and publisher.publish returned :refused(:already_published(entry))
-      :disputed(entry) => (published == entry and is_contradicted(entry.quote, offers))
-        or any publisher.publish(quote) returned :refused(:already_published(entry)) {
-          quote != entry.quote
-        }
-      :refused(reason) => is_reason(reason, offers, is_front_disputed)
+      :refused(reason) => reason is not :front_month_disputed and is_reason(reason, offers)
+      :kept(_) | :disputed(_) => false
     }
   }
 
-  // A published month is judged by the source that the board names, even if a better one has come.
-  eligible = match published {
-    some(entry) => offers.filter(offer => offer.source == entry.quote.source)
-    none => copy offers
-  }
-
-  is_held_back = is_front_disputed and published is none
-  quote = choose_quote(month, eligible) catch Reason(reason) {
-    if is_held_back and reason is not :passed_over(_) { return :refused(:front_month_disputed) }
-    return if published is some(entry) { :disputed(entry) } else { :refused(reason) }
-  }
-
-  if is_held_back { return :refused(:front_month_disputed) }
-
+  quote = choose_quote(month, offers) catch Reason(reason) { return :refused(reason) }
   match publisher.publish(quote) {
     :published(entry) => :published(entry)
-    :refused(:already_published(entry)) if entry.quote == quote => :kept(entry)
-    :refused(:already_published(entry)) => :disputed(entry)
     :refused(:below_one_tick) => :refused(:below_one_tick)
     :refused(:too_large) => :refused(:too_large)
+    :refused(:already_published(_)) => panic("the board is locked, and a month has one worker")
     :refused(:anchor_not_final(_)) => panic("a worker waits for its anchor")
   }
+}
+
+// Refuses a month that isn't on the board, in a run that disputes a front month. One whose sources
+// are all passed over keeps those reasons.
+fn hold_back(month: YearMonth, offers: [Offer]) -> Outcome {
+  claim if succeeds { result is :refused(reason) and is_reason(reason, offers) }
+  claim never uses publisher.publish
+
+  _ = choose_quote(month, offers) catch Reason(reason) {
+    if reason is :passed_over(_) { return :refused(reason) }
+  }
+
+  :refused(:front_month_disputed)
 }
 
 // Takes the first offer that isn't passed over. It waits for each month that it needs to know
@@ -264,13 +295,12 @@ spec fn saw_anchor(offer: Offer, is_settled: Bool) -> Bool {
   }
 }
 
-// Whether the reason that the clerk is given is true.
-spec fn is_reason(reason: Reason, offers: [Offer], is_front_disputed: Bool) -> Bool {
+// Whether what the reason says of this month is true. That there's a dispute is `work`'s claim.
+spec fn is_reason(reason: Reason, offers: [Offer]) -> Bool {
   match reason {
     :passed_over(gaps) => gaps.size == offers.size
       and every i, gap in gaps { is_gap(gap, offers[i]) }
-    :front_month_disputed => is_front_disputed
-      and any offer in offers { offer.finding is not :nothing }
+    :front_month_disputed => any offer in offers { offer.finding is not :nothing }
     :too_much_volume => any i, offer in offers {
       offer.finding is :too_much_volume and every j in 0..i { is_passed_over(offers[j]) }
     }
