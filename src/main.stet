@@ -9,9 +9,10 @@ import ./day { Day }
 import ./input { Problem }
 import ./prices { TickSize }
 import ./report
-import ./settlement { WorkerCount }
+import ./settlement
 import ./trades as trade_files { LotCount }
 import ./window { Window }
+import ./workers { WorkerCount }
 
 // The board is read once, after a lock is taken, and is only ever saved with all that it had.
 claim before board_file.load(_, _) { io.Folder.lock returned _ and board_file.load never called }

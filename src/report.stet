@@ -2,8 +2,8 @@
 import ./board { Entry }
 import ./board_file
 import ./chain { Link }
+import ./outcome { Gap, Outcome, Reason }
 import ./prices { TickSize }
-import ./settlement { Gap, Outcome, Reason }
 
 pub fn line(link: Link, outcome: Outcome, tick: TickSize) -> Text {
   words = match outcome {

@@ -1,5 +1,7 @@
 import sim
 import system { FakeDisk }
+import time { YearMonth }
+import ./board { Board, Entry, Quote }
 import ./chain as chains
 import ./samples { board_header, december, june, march, month_cell, september }
 import ./trades as trade_files
