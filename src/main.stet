@@ -4,9 +4,11 @@ import cli
 import io
 import system
 import ./board_file
-import ./chain as chains
+import ./board_folder { BoardFolder }
+import ./chain as chains { Link }
 import ./day { Day }
 import ./input { Problem }
+import ./outcome { Outcome }
 import ./prices { TickSize }
 import ./report
 import ./settlement
@@ -14,26 +16,24 @@ import ./trades as trade_files { LotCount }
 import ./window { Window }
 import ./workers { WorkerCount }
 
-// The board is read once, after a lock is taken, and is only ever saved with all that it had.
+// Files are only changed or locked through an open folder. A path won't do, since it can come to
+// lead to another board.
+claim never uses files except [files.read, io.Folder.open_or_create, io.Folder.lock, io.Folder.save]
+
+// One folder is locked, and the board is read from and saved in that one.
+claim before io.Folder.lock(_, _, _) { io.Folder.lock never called }
+claim before io.Folder.read(folder, _, _) { io.Folder.lock(folder, _, _) returned _ }
+claim before io.Folder.save(folder, _, _, _, _) { io.Folder.lock(folder, _, _) returned _ }
+
+// Nothing but the board is saved, so the next two claims cover every file that's written.
+claim never uses io.Folder.save except [board_file.save]
+
+// The board is read once, after the lock is taken, and is only ever saved with all that it had.
 claim before board_file.load(_, _) { io.Folder.lock returned _ and board_file.load never called }
 
 claim before board_file.save(_, saved) {
   any board_file.load(_, _) returned loaded { loaded.entries.is_prefix_of(saved.entries) }
 }
-
-claim never uses files except [
-  files.read,
-  io.Folder.open_or_create,
-  io.Folder.lock,
-  board_file.save,
-]
-
-// A path can come to lead to another board. So nothing is locked or saved by its path, and the
-// board is read from and saved in the one open folder that was locked.
-claim never uses files except [files.read, io.Folder.open_or_create, io.Folder.lock, io.Folder.save]
-claim before io.Folder.lock(_, _, _) { io.Folder.lock never called }
-claim before io.Folder.save(folder, _, _, _, _) { io.Folder.lock(folder, _, _) returned _ }
-claim before io.Folder.read(folder, _, _) { io.Folder.lock(folder, _, _) returned _ }
 
 // Settles each month of a futures contract, and publishes the prices on a board.
 data Options {
@@ -70,9 +70,20 @@ fn read_day(options: Options) -> Day {
   Day { chain, trades, previous, tick }
 }
 
-// Unlike `open_to_edit`, this syncs the folder's name, which a run that was killed may not have.
-fn open_if_there(path: Path) -> io.Folder? {
-  if io.exists(path) { io.Folder.open_or_create(path) } else { none }
+fn settle(take folder: BoardFolder, day: Day, options: Options) -> List<(Link, Outcome)> {
+  settlement.run(folder.open(), day, options.workers) catch e {
+    fail match e {
+      Problem(problem) => Failure.bad_input("{options.board.text()}/{problem.message}")
+      else => Failure.cut_short("the board may be incomplete: {e}")
+    }
+  }
+}
+
+fn print_report(outcomes: [(Link, Outcome)], tick: TickSize) {
+  lines = outcomes.map(((link, outcome)) => report.line(link, outcome, tick))
+  io.write_stdout(lines.join("")) catch e {
+    fail Failure.cut_short("the board is saved, but the report was lost: {e}")
+  }
 }
 
 // Returns whether every month is settled. Every input is checked before anything is published.
@@ -88,27 +99,11 @@ fn run(options: Options) -> Bool {
   // The workers get an earlier day's board just when the clerk named one.
   claim before settlement.run(_, day, _) { (day.previous is none) == (options.previous is none) }
 
-  // The run keeps to the folder that's there now, even if it's moved while the inputs are read.
-  // Making a new one, or reporting one that can't be opened, waits until they've been checked.
-  path = options.board.path()
-  existing = open_if_there(path) catch _ { none }
-
+  // The folder is found first, since it may be moved while the inputs are being read.
+  folder = board_folder.find(options.board.path())
   day = read_day(options)
-  outcomes = {
-    folder = existing else io.Folder.open_or_create(path)
-    settlement.run(folder, day, options.workers)
-  } catch e {
-    fail match e {
-      Problem(problem) => Failure.bad_input("{options.board.text()}/{problem.message}")
-      else => Failure.cut_short("the board may be incomplete: {e}")
-    }
-  }
-
-  lines = outcomes.map(((link, outcome)) => report.line(link, outcome, day.tick))
-  io.write_stdout(lines.join("")) catch e {
-    fail Failure.cut_short("the board is saved, but the report was lost: {e}")
-  }
-
+  outcomes = settle(folder, day, options)
+  print_report(outcomes, day.tick)
   outcomes.all(((_, outcome)) => outcome.is_settled())
 }
 
