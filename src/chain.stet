@@ -47,25 +47,19 @@ pub fn read(text: Str) -> Chain {
   claim if succeeds { put_in_order returned result }
 
   var links = List<Link>(), lines = List<Int>()
-  input.each_row<Link>(
-    text,
-    (link, line) => {
-      links.push(link)
-      lines.push(line)
-    },
-    optional: ["backup"],
-    check_header: refuse_misspelled_backup,
-  )
+  input.with_rows(text, ["month", "anchor"], (edit rows) => {
+    if not input.has_column(rows, "backup") { refuse_misspelled_backup(rows.names) }
+    while rows.next() {
+      links.push(input.decode<Link>(rows, allow_missing: ["backup"]))
+      lines.push(rows.line)
+    }
+  })
 
   put_in_order(links, lines)
 }
 
-// What `input.decode` drops from around a column's name.
-const name_padding = ascii_set(" \t")
-
 // Such a column would be ignored as an extra one, and its months would settle from later sources.
 fn refuse_misspelled_backup(names: [Text]) fails Problem {
-  if names.any(name => name.trim_chars(name_padding) == "backup") { return }
   if names.first_where(name => name.lower_ascii().contains("back")) is some(name) {
     fail Problem { message: "the header has \"{name}\" but no backup column" }
   }

@@ -83,6 +83,12 @@ test "the backup column's name may have spaces and tabs around it, but no other 
     == "the header has \"{name}\" but no backup column"
 }
 
+test "a misspelled backup column is reported after a missing column, and ahead of any row" {
+  expect problem_in("", "month,Backup") == "the header has no anchor column"
+  expect problem_in(each("", "March,,\n", "2027-03\n"), "month,anchor,Backup")
+    == "the header has \"Backup\" but no backup column"
+}
+
 table Affix | text: Str {
   nothing   | ""
   up        | "up"

@@ -8,23 +8,9 @@ pub fn problem_at(line: Int, message: Str) -> Problem {
   Problem { message: "line {line}: {message}" }
 }
 
-// Passes each row after the header to `handle`, with the number of its line. The header may leave
-// out the columns in `optional`. Its names go to `check_header` before any row is read.
-pub fn each_row<T: csv.Csv + Owned>(
-  text: Str,
-  handle: fn(T, Int) fails Problem,
-  optional: [Str] = [],
-  check_header: fn([Text]) fails Problem = accept_header,
-) fails Problem {
-  columns = csv.column_names<T>().filter(name => not optional.has(name))
-  each_raw_row(text, columns, row => handle(decode<T>(row, optional), row.line), check_header)
-}
-
-pub fn accept_header(_names: [Text]) {}
-
-// Reads the columns that `T` has, and no others.
-pub fn decode<T: csv.Csv + Owned>(row: csv.Reader, optional: [Str] = []) -> T {
-  row.decode<T>(csv.RecordOptions { allow_missing: optional, trim_cells: true })
+// Passes each row after the header to `handle`, with the number of its line.
+pub fn each_row<T: csv.Csv + Owned>(text: Str, handle: fn(T, Int) fails Problem) fails Problem {
+  each_raw_row(text, csv.column_names<T>(), row => handle(decode<T>(row), row.line))
 }
 
 // Like `each_row`, for a file whose rows aren't all read alike. The header needs all of `columns`.
@@ -32,7 +18,18 @@ pub fn each_raw_row(
   text: Str,
   columns: [Text],
   handle: fn(csv.Reader) fails Problem | csv.RecordError,
-  check_header: fn([Text]) fails Problem = accept_header,
+) fails Problem {
+  with_rows(text, columns, (edit rows) => {
+    while rows.next() { handle(rows) }
+  })
+}
+
+// Checks that the header has all of `columns`, and then lets `read` go through the rows after it.
+// A mistake in the CSV or in a cell becomes a Problem.
+pub fn with_rows(
+  text: Str,
+  columns: [Text],
+  read: fn(edit csv.Reader) fails Problem | csv.ParseError | csv.RecordError,
 ) fails Problem {
   {
     tidied = empty_blank_rows(text)
@@ -41,8 +38,7 @@ pub fn each_raw_row(
       if not rows.names.has(name) { fail Problem { message: "the header has no {name} column" } }
     }
 
-    check_header(rows.names)
-    while rows.next() { handle(rows) }
+    read(edit rows)
   } catch e {
     fail match e {
       csv.ParseError(reason) => problem_at(reason.line, "{reason.kind.message()}")
@@ -50,6 +46,16 @@ pub fn each_raw_row(
       Problem(problem) => problem
     }
   }
+}
+
+// Reads the columns that `T` has, and no others. The header may lack those in `allow_missing`.
+pub fn decode<T: csv.Csv + Owned>(row: csv.Reader, allow_missing: [Str] = []) -> T {
+  row.decode<T>(csv.RecordOptions { allow_missing, trim_cells: true })
+}
+
+// Whether `decode` will find this column. Its `trim_cells` drops spaces and tabs from names too.
+pub fn has_column(rows: csv.Reader, column: Str) -> Bool {
+  rows.names.any(name => name.trim_chars(ascii_set(" \t")) == column)
 }
 
 // A spreadsheet saves a blank row as ",,", which a named reader would take for the header, or
