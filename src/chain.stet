@@ -12,7 +12,7 @@ pub Link is csv.Csv
 // later.
 pub type Chain { pub readonly links: List<Link> }
   claim has_each_month_once(@links)
-  claim has_anchors_first(@links)
+  claim has_anchors_and_backups_first(@links)
   claim has_sound_backups(@links)
 
 pub spec fn has_each_month_once(links: [Link]) -> Bool {
@@ -21,7 +21,7 @@ pub spec fn has_each_month_once(links: [Link]) -> Bool {
   }
 }
 
-pub spec fn has_anchors_first(links: [Link]) -> Bool {
+pub spec fn has_anchors_and_backups_first(links: [Link]) -> Bool {
   every i, link in links {
     (link.anchor is none or any j in 0..i { link.anchor == links[j].month })
       and (link.backup is none or any j in 0..i { link.backup == links[j].month })
@@ -40,11 +40,11 @@ spec fn has_same_links(a: [Link], b: [Link]) -> Bool {
 
 pub fn read(text: Str) -> Chain {
   // The chain is made from just the rows that were parsed.
-  claim before put_in_order(rows, _) {
+  claim before check_and_order(rows, _) {
     csv.Reader.decode<Link>.calls.map(call => call.result) == rows.map(link => some(link))
   }
 
-  claim if succeeds { put_in_order returned result }
+  claim if succeeds { check_and_order returned result }
 
   var links = List<Link>(), lines = List<Int>()
   input.with_rows(text, ["month", "anchor"], (edit rows) => {
@@ -55,7 +55,7 @@ pub fn read(text: Str) -> Chain {
     }
   })
 
-  put_in_order(links, lines)
+  check_and_order(links, lines)
 }
 
 // Such a column would be ignored as an extra one, and its months would settle from later sources.
@@ -66,10 +66,10 @@ fn refuse_misspelled_backup(names: [Text]) fails Problem {
 }
 
 // `lines` has the line of each link in the file.
-fn put_in_order(links: [Link], lines: [Int]) -> Chain fails Problem {
+fn check_and_order(links: [Link], lines: [Int]) -> Chain fails Problem {
   require lines.size == links.size
 
-  // No month is lost, added or given another anchor.
+  // No month is lost, added or given another anchor or backup.
   claim if succeeds { has_same_links(result.links, links) }
 
   // A chain is refused only if it's empty, repeats a month, has a backup that's no second anchor,
@@ -83,13 +83,31 @@ fn put_in_order(links: [Link], lines: [Int]) -> Chain fails Problem {
         and has_each_month_once(links)
         and has_sound_backups(links)
         and has_same_links(order, links)
-        and has_anchors_first(order) {
+        and has_anchors_and_backups_first(order) {
       succeeds
     }
   }
 
   if links.is_empty() { fail Problem { message: "there are no months" } }
 
+  months = distinct_months(links, lines)
+  for i, link in links { check_anchor_and_backup(link, lines[i], months) }
+
+  ordered = put_in_order(links)
+  prove every order: List<Link> {
+    if has_same_links(order, links) and has_anchors_and_backups_first(order) {
+      every link in links { ordered.has(link) }
+    }
+  } by {
+    reaches_all(order, links, ordered, order.size)
+  }
+
+  refuse_circle(links, lines, ordered)
+  Chain { links: ordered }
+}
+
+// Returns the chain's months, and refuses one that's listed twice.
+fn distinct_months(links: [Link], lines: [Int]) -> Set<YearMonth> fails Problem {
   var months = Set<YearMonth>()
   for i, link in links {
     invariant every month: YearMonth {
@@ -102,49 +120,39 @@ fn put_in_order(links: [Link], lines: [Int]) -> Chain fails Problem {
     months.add(link.month)
   }
 
-  for i, link in links {
-    if link.anchor is some(anchor) and not months.has(anchor) {
-      fail problem_at(lines[i], "the anchor {anchor} isn't in the chain")
-    }
+  months
+}
 
-    backup = link.backup else continue
-    if link.anchor is none {
-      fail problem_at(lines[i], "a front month can't have a backup")
-    }
-
-    if link.anchor == backup {
-      fail problem_at(lines[i], "the backup {backup} is also the anchor")
-    }
-
-    if not months.has(backup) {
-      fail problem_at(lines[i], "the backup {backup} isn't in the chain")
-    }
+fn check_anchor_and_backup(link: Link, line: Int, months: Set<YearMonth>) fails Problem {
+  if link.anchor is some(anchor) and not months.has(anchor) {
+    fail problem_at(line, "the anchor {anchor} isn't in the chain")
   }
 
-  ordered = anchors_first(links)
-  prove every order: List<Link> {
-    if has_same_links(order, links) and has_anchors_first(order) {
-      every link in links { ordered.has(link) }
-    }
-  } by {
-    reaches_all(order, links, ordered, order.size)
+  backup = link.backup else return
+  if link.anchor is none { fail problem_at(line, "a front month can't have a backup") }
+  if link.anchor == backup {
+    fail problem_at(line, "the backup {backup} is also the anchor")
   }
 
+  if not months.has(backup) {
+    fail problem_at(line, "the backup {backup} isn't in the chain")
+  }
+}
+
+// Refuses the first month that `put_in_order` had to leave out.
+fn refuse_circle(links: [Link], lines: [Int], ordered: [Link]) fails Problem {
   reached = Set.of(ordered.map(link => link.month))
-  if links.find_where(link => not reached.has(link.month)) is some(i) {
-    has_backups = links.any(link => link.backup is not none and not reached.has(link.month))
-    culprits = if has_backups { "anchors and backups" } else { "anchors" }
-    fail problem_at(lines[i], "the {culprits} of {links[i].month} go round in a circle")
-  }
-
-  Chain { links: ordered }
+  i = links.find_where(link => not reached.has(link.month)) else return
+  has_backups = links.any(link => link.backup is not none and not reached.has(link.month))
+  culprits = if has_backups { "anchors and backups" } else { "anchors" }
+  fail problem_at(lines[i], "the {culprits} of {links[i].month} go round in a circle")
 }
 
 // Lists the front months, then each other month once its anchor and backup are listed. It leaves
 // out any month whose anchors and backups lead to a circle.
-fn anchors_first(links: [Link]) -> List<Link> {
+fn put_in_order(links: [Link]) -> List<Link> {
   proved require has_each_month_once(links) and has_sound_backups(links)
-  claim has_each_month_once(result) and has_anchors_first(result)
+  claim has_each_month_once(result) and has_anchors_and_backups_first(result)
   claim every link in links { result.has(link) == is_ready(link, result) }
   claim every link in result { links.has(link) }
 
@@ -157,7 +165,7 @@ fn anchors_first(links: [Link]) -> List<Link> {
       done.has(month) == any j in 0..next { ordered[j].month == month }
     }
 
-    invariant has_each_month_once(ordered) and has_anchors_first(ordered)
+    invariant has_each_month_once(ordered) and has_anchors_and_backups_first(ordered)
 
     month = ordered[next].month
     done.add(month)
@@ -212,11 +220,11 @@ spec fn is_ready(link: Link, settled: [Link]) -> Bool {
     and (link.backup is none or any other in settled { link.backup == other.month })
 }
 
-// If there's any order with anchors first, then `ordered` has its first `count` links.
+// If there's any order with anchors and backups first, then `ordered` has its first `count` links.
 proof fn reaches_all(order: [Link], links: [Link], ordered: [Link], count: Int) {
   require 0 <= count <= order.size
   require every link in links { ordered.has(link) == is_ready(link, ordered) }
-  claim if has_same_links(order, links) and has_anchors_first(order) {
+  claim if has_same_links(order, links) and has_anchors_and_backups_first(order) {
     every i in 0..count { ordered.has(order[i]) }
   }
 

@@ -40,7 +40,7 @@ pub type Trades {
     @months.has(month) == any link in @links { link.month == month }
   }
   claim every market: Market { @by_market.has(market) == is_used(market, @links) }
-  claim chains.has_each_month_once(@links) and chains.has_anchors_first(@links)
+  claim chains.has_each_month_once(@links) and chains.has_anchors_and_backups_first(@links)
   // Each market has all the trades that settle it, with the right sign, and no others.
   claim every market, fills in @by_market { are_fills_of(market, fills, @rows, @tick) }
   claim @lots == lots_in(@rows, @skipped)
