@@ -26,7 +26,7 @@
 These are the ones that neither SPEC.md nor README.md gives.
 
 ### Options and input files
-- An invalid input prints no report, even if every month is already on the board.
+- An invalid input leaves the board as it was and prints no report, even if every month is on it.
 - An option that's given twice is invalid even with the same value, and the message names it.
 - Rows that are alike count as separate trades. Blank rows and extra columns are ignored.
 - A file is invalid if two of its columns have the same name.
